@@ -1,0 +1,12 @@
+// Values that the tests of several modules share.
+import ./mirrors { DampingPercent, Hertz, Mirror, Mirrors, Response }
+
+pub const points_per_second = 30_000
+
+pub fn mirror(hertz: Hertz, damping_percent: DampingPercent) -> Mirror {
+  Mirror(Response { hertz, damping_percent }, points_per_second)
+}
+
+pub fn matched_mirrors(hertz: Hertz, damping_percent: DampingPercent) -> Mirrors {
+  Mirrors { x: mirror(hertz, damping_percent), y: mirror(hertz, damping_percent) }
+}

@@ -1,0 +1,90 @@
+// The two mirrors, simulated in fixed point. Each is a damped spring that's pulled toward its aim,
+// so it lags behind a moving aim, and overshoots one that stops suddenly.
+must not panic
+
+import ./field { Fine, Point, Spot, fine_per_unit, max_fine, min_fine }
+
+// The aim is held for the whole of a point, while the simulation takes this many steps.
+pub const ticks_per_point = 8
+
+// The range of points for each of a mirror's swings. A quicker mirror would need more ticks, and a
+// slower one more bits.
+const min_points_per_swing = 4
+const max_points_per_swing = 200
+
+const gain_bits = 28
+const gain_of_one = 1 << gain_bits
+const tau_as_gain = 1_686_629_713
+
+// Friction holds a mirror that's this near its aim and this slow. That brings it exactly to rest,
+// so that every frame can start from the same state.
+const sticking_distance = 2 * fine_per_unit
+const sticking_velocity = fine_per_unit / 16
+
+pub type Hertz = Int where 1 <= it <= 1_000_000
+pub type DampingPercent = Int where 10 <= it <= 200
+type Gain = Int where 0 <= it <= gain_of_one
+
+// In fine units for each tick.
+pub type Velocity = Int where min_fine - max_fine <= it <= max_fine - min_fine
+
+// A mirror as the artist describes it: its natural frequency, and its share of critical damping.
+pub data Response { hertz: Hertz, damping_percent: DampingPercent }
+
+pub type Mirror { stiffness: Gain, drag: Gain }
+pub data Mirrors { x: Mirror, y: Mirror }
+
+pub data Motion { position: Fine = 0, velocity: Velocity = 0 }
+pub data Beam { x: Motion, y: Motion }
+
+// The beam's course during one point: where it began, and where it was after each tick.
+pub data Sweep { path: [Spot; ticks_per_point + 1], end: Beam }
+
+// At rest in the center of the field.
+pub const parked = Beam { x: Motion {}, y: Motion {} }
+
+pub fn Response.can_run_at(self, points_per_second: Hertz) -> Bool {
+  min_points_per_swing * @hertz <= points_per_second <= max_points_per_swing * @hertz
+}
+
+pub fn Mirror.new(response: Response, points_per_second: Hertz) -> Mirror {
+  require response.can_run_at(points_per_second)
+
+  radians_per_tick = tau_as_gain * response.hertz / (points_per_second * ticks_per_point)
+  Mirror {
+    stiffness: radians_per_tick * radians_per_tick / gain_of_one,
+    drag: 2 * radians_per_tick * response.damping_percent / 100,
+  }
+}
+
+// One step of semi-implicit Euler integration.
+fn Mirror.tick(self, motion: Motion, aim: Fine) -> Motion {
+  error = aim - motion.position
+  if error.abs() < sticking_distance and motion.velocity.abs() < sticking_velocity {
+    return Motion { position: aim }
+  }
+
+  force = @stiffness * error - @drag * motion.velocity
+  velocity = motion.velocity + ((force + gain_of_one / 2) >> gain_bits)
+  position = motion.position + velocity
+
+  // A mirror has an end stop at each edge of the field. If it could overshoot the edge, the beam
+  // could get around a forbidden area that ends there.
+  if position < min_fine { return Motion { position: min_fine } }
+  if position > max_fine { return Motion { position: max_fine } }
+  Motion { position, velocity }
+}
+
+// Runs the mirrors for one point.
+pub fn Mirrors.sweep(self, start: Beam, aim: Point) -> Sweep {
+  target = aim.spot()
+  var beam = start, path = [start.spot(); ticks_per_point + 1]
+  for tick in 0..ticks_per_point {
+    beam = Beam { x: @x.tick(beam.x, target.x), y: @y.tick(beam.y, target.y) }
+    path[tick + 1] = beam.spot()
+  }
+
+  Sweep { path, end: beam }
+}
+
+pub fn Beam.spot(self) -> Spot { Spot { x: @x.position, y: @y.position } }
