@@ -1,5 +1,6 @@
 // Values that the tests of several modules share.
 import ./mirrors { DampingPercent, Hertz, Mirror, Mirrors, Response }
+import ./samples { Color }
 
 pub const points_per_second = 30_000
 
@@ -10,3 +11,5 @@ pub fn mirror(hertz: Hertz, damping_percent: DampingPercent) -> Mirror {
 pub fn matched_mirrors(hertz: Hertz, damping_percent: DampingPercent) -> Mirrors {
   Mirrors { x: mirror(hertz, damping_percent), y: mirror(hertz, damping_percent) }
 }
+
+pub const red = Color { red: 255, green: 0, blue: 0 }
