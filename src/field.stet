@@ -35,6 +35,13 @@ pub fn Point.spot(self) -> Spot { Spot { x: @x * fine_per_unit, y: @y * fine_per
 // The two mirrors move at once, so a jump takes as long as the longer of their two moves.
 pub fn Point.jump_to(self, other: Point) -> Int { max((other.x - @x).abs(), (other.y - @y).abs()) }
 
+// The point that's `part / whole` of the way to another.
+pub fn Point.toward(self, other: Point, part: Int, whole: Int) -> Point {
+  require 0 <= part <= whole, whole > 0
+
+  Point(@x + (other.x - @x) * part / whole, @y + (other.y - @y) * part / whole)
+}
+
 pub fn Bounds.between(a: Spot, b: Spot) -> Bounds { Bounds { low: a, high: a }.including(b) }
 
 pub fn Bounds.including(self, spot: Spot) -> Bounds {

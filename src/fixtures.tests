@@ -13,3 +13,5 @@ pub fn matched_mirrors(hertz: Hertz, damping_percent: DampingPercent) -> Mirrors
 }
 
 pub const red = Color { red: 255, green: 0, blue: 0 }
+pub const green = Color { red: 0, green: 255, blue: 0 }
+pub const blue = Color { red: 0, green: 0, blue: 255 }

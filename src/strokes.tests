@@ -1,0 +1,35 @@
+import ./field { fine_per_unit }
+import ./fixtures { blue, green, red }
+
+const a = Point(0, 0)
+const b = Point(30, 40)
+const c = Point(30, 0)
+
+test "each edge keeps its color when a stroke is drawn backward" {
+  stroke = Stroke { colors: [red, green], points: [a, b, c] }
+  expect stroke.entries() == [0, 2]
+  expect stroke.edges_from(0) == [Edge(a, b, red), Edge(b, c, green)]
+  expect stroke.edges_from(2) == [Edge(c, b, green), Edge(b, a, red)]
+  expect stroke.exit_from(0) == c and stroke.exit_from(2) == a
+}
+
+test "a loop can begin at any point, and ends there" {
+  stroke = Stroke { colors: [red, green], closed: true, points: [a, b, c] }
+  expect stroke.entries() == [0, 1, 2]
+  expect stroke.edges_from(1) == [Edge(b, c, green), Edge(c, a, red), Edge(a, b, red)]
+  expect stroke.exit_from(1) == b
+}
+
+test "a repeated point makes no edge" {
+  stroke = Stroke { colors: [red, green, blue], points: [a, b, b, c] }
+  expect stroke.edges_from(0) == [Edge(a, b, red), Edge(b, c, blue)]
+}
+
+test "measuring along and across an edge" {
+  edge = Edge(a, b, red)
+  expect edge.length == 50 * fine_per_unit
+  expect edge.point_at(10 * fine_per_unit) == Point(6, 8)
+  expect edge.progress(c.spot()) == 18 and edge.offset(c.spot()) == 24
+  expect edge.progress(Point(-3, -4).spot()) == -5
+  expect Edge(Point(-32_768, -32_768), Point(32_767, 32_767), red).length / fine_per_unit == 92_680
+}
