@@ -37,7 +37,7 @@ pub fn Point.jump_to(self, other: Point) -> Int { max((other.x - @x).abs(), (oth
 
 // The point that's `part / whole` of the way to another.
 pub fn Point.toward(self, other: Point, part: Int, whole: Int) -> Point {
-  require 0 <= part <= whole, whole > 0
+  require 0 <= part <= whole, 0 < whole <= 2 * (max_fine - min_fine)
 
   Point(@x + (other.x - @x) * part / whole, @y + (other.y - @y) * part / whole)
 }

@@ -31,7 +31,7 @@ pub type Velocity = Int where min_fine - max_fine <= it <= max_fine - min_fine
 // A mirror as the artist describes it: its natural frequency, and its share of critical damping.
 pub data Response { hertz: Hertz, damping_percent: DampingPercent }
 
-pub type Mirror { stiffness: Gain, drag: Gain }
+pub type Mirror { radians_per_tick: Gain, stiffness: Gain, drag: Gain }
 pub data Mirrors { x: Mirror, y: Mirror }
 
 pub data Motion { position: Fine = 0, velocity: Velocity = 0 }
@@ -52,6 +52,7 @@ pub fn Mirror.new(response: Response, points_per_second: Hertz) -> Mirror {
 
   radians_per_tick = tau_as_gain * response.hertz / (points_per_second * ticks_per_point)
   Mirror {
+    radians_per_tick,
     stiffness: radians_per_tick * radians_per_tick / gain_of_one,
     drag: 2 * radians_per_tick * response.damping_percent / 100,
   }
@@ -85,6 +86,16 @@ pub fn Mirrors.sweep(self, start: Beam, aim: Point) -> Sweep {
   }
 
   Sweep { path, end: beam }
+}
+
+// Whether each mirror is within a margin of its aim, and too slow to swing out of it again.
+pub fn Mirrors.have_settled(self, beam: Beam, aim: Point, margin: Fine) -> Bool {
+  @x.has_settled(beam.x, aim.spot().x, margin) and @y.has_settled(beam.y, aim.spot().y, margin)
+}
+
+fn Mirror.has_settled(self, motion: Motion, aim: Fine, margin: Fine) -> Bool {
+  room = margin - (aim - motion.position).abs()
+  motion.velocity.abs() * gain_of_one <= room * @radians_per_tick and room >= 0
 }
 
 pub fn Beam.spot(self) -> Spot { Spot { x: @x.position, y: @y.position } }

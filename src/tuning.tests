@@ -3,7 +3,8 @@ import ./fixtures { matched_mirrors, mirror }
 fn spacing(pair: Mirrors) -> Int { tune(pair, 256).spacing }
 
 test "mirrors that don't overshoot are limited only by their color changes" {
-  expect spacing(matched_mirrors(2000, 100)) == 512
+  // It's a little under 384, because the beam's speed ripples during each point.
+  expect 375 <= spacing(matched_mirrors(2000, 100)) < 384
 }
 
 test "points are closer for mirrors that ring more, are slower or don't match" {

@@ -1,0 +1,127 @@
+// Turns strokes into samples. It runs the mirrors as it goes, so each pause lasts as long as they
+// need, and each color changes when the beam gets there.
+import ./field { Point, Spot, fine_per_unit }
+import ./mirrors { Beam, Mirrors, Sweep, parked, ticks_per_point }
+import ./samples { Color, Sample, dark }
+import ./strokes { Edge }
+import ./tuning { Tuning }
+
+// Nobody sees an overshoot in the dark, so travel is this many times as fast as drawing.
+const travel_speedup = 8
+
+pub data FrameFull {}
+
+pub type Tracer {
+  mirrors: Mirrors,
+  tuning: Tuning,
+  pub readonly capacity: Size,
+  samples: List<Sample> = [],
+  aim: Point = field.center,
+  beam: Beam = parked,
+}
+
+pub fn Tracer.new(pair: Mirrors, tuned: Tuning, capacity: Size) -> Tracer {
+  Tracer { mirrors: pair, tuning: tuned, capacity }
+}
+
+// Travels to a stroke in the dark, and draws it.
+pub fn Tracer.trace(edit self, edges: [Edge]) fails FrameFull {
+  first = edges.first() else return
+  @travel_to(first.from)
+  @draw(edges)
+}
+
+// Brings the mirrors to rest in the center, and returns all of the samples.
+pub fn Tracer.finish(take self) -> List<Sample> fails FrameFull {
+  claim if succeeds { adds_only_darkness(old @samples, result) }
+
+  @travel_to(field.center)
+  while @beam != parked { @move_in_dark(field.center) }
+  take @samples
+}
+
+spec fn adds_only_darkness(before: [Sample], after: [Sample]) -> Bool {
+  after.size >= before.size and every at in 0..after.size {
+    if at < before.size { after[at] == before[at] } else { after[at].color == dark }
+  }
+}
+
+fn Tracer.travel_to(edit self, end: Point) fails FrameFull {
+  claim adds_only_darkness(old @samples, @samples)
+
+  // Travel isn't over until the beam itself has arrived, and not just its aim.
+  claim if succeeds {
+    4 * (@beam.x.position - end.x * fine_per_unit).abs() <= @tuning.tolerance * fine_per_unit
+      and 4 * (@beam.y.position - end.y * fine_per_unit).abs() <= @tuning.tolerance * fine_per_unit
+  }
+
+  start = @aim
+  steps = start.jump_to(end).ceil_div(@tuning.spacing * travel_speedup)
+  for step in 1..=steps { @move_in_dark(start.toward(end, step, steps)) }
+
+  margin = @tuning.tolerance * fine_per_unit / 4
+  while not @mirrors.have_settled(@beam, end, margin) { @move_in_dark(end) }
+}
+
+fn Tracer.move_in_dark(edit self, aim: Point) fails FrameFull { @emit(aim, _ => dark) }
+
+// Points are evenly spaced along the whole stroke, so a curve of many short edges costs no more
+// than its length. The spacing only starts again after a pause.
+fn Tracer.draw(edit self, edges: [Edge]) fails FrameFull {
+  require not edges.is_empty()
+
+  spacing = @tuning.spacing * fine_per_unit
+  var distance = spacing, beam_edge = 0
+  for at, edge in edges {
+    while at > 0 and not @can_turn_onto(edge) {
+      @move_in_light(edge.from, edges[..at], edit beam_edge)
+      distance = spacing
+    }
+
+    while distance < edge.length {
+      @move_in_light(edge.point_at(distance), edges[..at + 1], edit beam_edge)
+      distance += spacing
+    }
+
+    distance -= edge.length
+  }
+
+  // The light stays on while the beam catches up with the end.
+  last = edges[edges.size - 1]
+  near_end = last.length / fine_per_unit - @tuning.tolerance / 4
+  loop {
+    @move_in_light(last.to, edges, edit beam_edge)
+    if last.progress(@beam.spot()) >= near_end { break }
+  }
+}
+
+// Whether the beam is lined up behind an edge, so that it can follow without cutting the corner. On
+// a gentle bend it already is. The sharper the corner, the nearer the beam has to come first.
+fn Tracer.can_turn_onto(self, edge: Edge) -> Bool {
+  margin = @tuning.tolerance / 2
+  edge.offset(@beam.spot()) <= margin and edge.progress(@beam.spot()) <= margin
+}
+
+// The aim is on the last of the edges that it has `reached`, but the beam may be several behind, on
+// `beam_edge`. The sample takes the color of the edge that the beam is on halfway through it, which
+// shifts each change of color by the lag at that place.
+fn Tracer.move_in_light(edit self, aim: Point, reached: [Edge], edit beam_edge: Int)
+    fails FrameFull {
+  @emit(aim, halfway => {
+    ahead = reached[beam_edge + 1..]
+    if ahead.find_last_where(edge => edge.progress(halfway) >= 0) is some(passed) {
+      beam_edge += passed + 1
+    }
+
+    reached[beam_edge].color
+  })
+}
+
+// Adds a sample, whose color depends on where the beam is halfway through it.
+inline fn Tracer.emit(edit self, aim: Point, color_at: fn(Spot) -> Color) fails FrameFull {
+  if @samples.size >= @capacity { fail FrameFull {} }
+  sweep = @mirrors.sweep(@beam, aim)
+  @samples.push(Sample { aim, color: color_at(sweep.path[ticks_per_point / 2]) })
+  @aim = aim
+  @beam = sweep.end
+}
