@@ -17,13 +17,13 @@ pub data Stroke {
 // `length` is in fine units.
 pub data Edge { from: Point, to: Point, color: Color, length: Int } where length > 0
 
-// The points at which the beam may begin: either end of an open stroke, or anywhere on a loop.
+// The indexes of the points where the beam may begin: either end, or anywhere on a loop.
 pub fn Stroke.entries(self) -> List<Int> {
   if @closed { List.filled_by(@points.size, entry => entry) } else { [0, @points.size - 1] }
 }
 
-pub fn Stroke.exit_from(self, entry: Int) -> Point {
-  @points[if @closed { entry } else { @points.size - 1 - entry }]
+pub fn Stroke.exit_from(self, entry: Int) -> Int {
+  if @closed { entry } else { @points.size - 1 - entry }
 }
 
 // The whole stroke, in the order that it's drawn from one of its entries. A repeated point takes

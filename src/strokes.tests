@@ -10,14 +10,14 @@ test "each edge keeps its color when a stroke is drawn backward" {
   expect stroke.entries() == [0, 2]
   expect stroke.edges_from(0) == [Edge(a, b, red), Edge(b, c, green)]
   expect stroke.edges_from(2) == [Edge(c, b, green), Edge(b, a, red)]
-  expect stroke.exit_from(0) == c and stroke.exit_from(2) == a
+  expect stroke.exit_from(0) == 2 and stroke.exit_from(2) == 0
 }
 
 test "a loop can begin at any point, and ends there" {
   stroke = Stroke { colors: [red, green], closed: true, points: [a, b, c] }
   expect stroke.entries() == [0, 1, 2]
   expect stroke.edges_from(1) == [Edge(b, c, green), Edge(c, a, red), Edge(a, b, red)]
-  expect stroke.exit_from(1) == b
+  expect stroke.exit_from(1) == 1
 }
 
 test "a repeated point makes no edge" {

@@ -1,0 +1,58 @@
+import ./field { Coordinate }
+import ./fixtures { red, scattered_strokes }
+
+fn dash(from: Coordinate, to: Coordinate) -> Stroke {
+  Stroke { colors: [red], points: [Point(from, 0), Point(to, 0)] }
+}
+
+fn total_travel(visits: [Visit]) -> Int {
+  var total = 0, at = field.center
+  for visit in visits {
+    total += at.jump_to(visit.from)
+    at = visit.to
+  }
+
+  total + at.jump_to(field.center)
+}
+
+test "dashes in a row are drawn in order, and turned around if need be" {
+  visits = order([dash(500, 600), dash(200, 100), dash(300, 400)])
+  expect visits.map(visit => (visit.stroke, visit.entry)) == [(1, 1), (2, 0), (0, 0)]
+}
+
+test "a loop is entered at its nearest point" {
+  triangle = Stroke {
+    colors: [red],
+    closed: true,
+    points: [Point(90, 0), Point(10, 0), Point(50, 50)],
+  }
+
+  expect order([triangle]).map(visit => visit.entry) == [1]
+}
+
+test "swaps mend a greedy order that doubles back" {
+  drawing = [dash(10, 11), dash(-15, -16), dash(50, 51), dash(-100, -101)]
+  expect total_travel(greedy_order(drawing)) == 354
+  expect total_travel(order(drawing)) == 300
+}
+
+test "each stroke is visited once, by one of its entries" (seed: u32, count: u8) {
+  drawing = scattered_strokes(seed, count)
+  visits = order(drawing)
+  expect visits.map(visit => visit.stroke).sorted() == List.filled_by(count, stroke => stroke)
+  expect total_travel(visits) <= total_travel(greedy_order(drawing))
+  for visit in visits {
+    expect drawing[visit.stroke].entries().has(visit.entry)
+    expect visit == Visit(drawing, visit.stroke, visit.entry)
+  }
+}
+
+test "no reversal shortens a finished tour" (seed: u32) {
+  visits = order(scattered_strokes(seed, 12))
+  for start in 0..visits.size {
+    for end in start + 1..=visits.size {
+      turned = visits[start..end].reversed().map(visit => visit.reversed())
+      expect total_travel(visits[..start] + turned + visits[end..]) >= total_travel(visits)
+    }
+  }
+}
