@@ -1,0 +1,75 @@
+// Fits a drawing into a frame: chooses its strokes, orders and traces them, and hands the result to
+// the interlock.
+import ./interlock { Frame, Projector, beam_after }
+import ./mirrors { parked }
+import ./samples { Sample, dark }
+import ./strokes { Stroke }
+import ./tracer { FrameFull, Tracer }
+import ./tuning { Tuning }
+import ./field
+import ./tour
+
+// The stream's format has 16 bits for it.
+pub type FrameSize = Int where 1 <= it <= 65_535
+
+pub data Planner { projector: Projector, tuning: Tuning, frame_size: FrameSize }
+
+// `kept` and `dropped` are indexes into the drawing, with the most important first. `needed` is the
+// number of points before the frame was padded.
+pub data Plan { frame: Frame, kept: List<Int>, dropped: List<Int>, needed: Size }
+
+pub fn Planner.plan(self, drawing: [Stroke]) -> Plan {
+  claim result.frame.samples.size == @frame_size
+  claim @projector.plays_safely(result.frame.samples)
+  claim beam_after(@projector.mirrors, result.frame.samples) == parked
+  claim is_permutation(result.kept + result.dropped, range_list(0, drawing.size))
+  claim every kept in result.kept {
+    every dropped in result.dropped { drawing[dropped].importance <= drawing[kept].importance }
+  }
+
+  ranking = rank(drawing)
+  (count, traced) = @trace_most(ranking.map(index => drawing[index]))
+  padding = List.filled(@frame_size - traced.size, Sample { aim: field.center, color: dark })
+  frame = @projector.make_safe(traced + padding) else panic("a traced frame parks the mirrors")
+  Plan { frame, kept: ranking[..count], dropped: ranking[count..], needed: traced.size }
+}
+
+// The strokes' indexes, with the most important first. Of two equals, the earlier one comes first.
+fn rank(drawing: [Stroke]) -> List<Int> {
+  claim is_permutation(result, range_list(0, drawing.size))
+  claim every index in result { 0 <= index < drawing.size }
+  claim every later in 0..result.size {
+    every earlier in 0..later {
+      drawing[result[later]].importance <= drawing[result[earlier]].importance
+    }
+  }
+
+  List.filled_by(drawing.size, index => index).sorted_by(index => -i128(drawing[index].importance))
+}
+
+// Returns how many of the leading strokes fit, such that one more wouldn't, and their samples.
+// Each try is ordered afresh, since losing a stroke changes the best way around the others.
+fn Planner.trace_most(self, ranked: [Stroke]) -> (Int, List<Sample>) {
+  var fitting = 0, traced = List<Sample>(), too_many = ranked.size + 1
+  var count = ranked.size  // Most frames fit whole, so that's tried before bisecting.
+  while count > fitting {
+    if @try_tracing(ranked[..count]) is some(more) {
+      (fitting, traced) = (count, more)
+    } else {
+      too_many = count
+    }
+
+    count = (fitting + too_many) / 2
+  }
+
+  (fitting, traced)
+}
+
+fn Planner.try_tracing(self, drawing: [Stroke]) -> List<Sample>? {
+  var pen = Tracer(@projector.mirrors, @tuning, @frame_size)
+  for visit in tour.order(drawing) {
+    pen.trace(drawing[visit.stroke].edges_from(visit.entry)) catch FrameFull(_) { return none }
+  }
+
+  pen.finish() catch FrameFull(_) { return none }
+}

@@ -1,0 +1,74 @@
+import ./areas { Circle }
+import ./field { Point }
+import ./fixtures { matched_mirrors, red, scattered_strokes }
+import ./samples { Color }
+
+type SmallFrame = Int where 1 <= it <= 1200
+
+fn planner(frame_size: FrameSize) -> Planner {
+  pair = matched_mirrors(2000, 65)
+  projector = Projector { mirrors: pair, forbidden: [], min_speed: 4 }
+  Planner { projector, tuning: tuning.tune(pair, 256), frame_size }
+}
+
+fn line(importance: Int) -> Stroke {
+  Stroke { importance, colors: [red], points: [Point(-20_000, 0), Point(20_000, 0)] }
+}
+
+test "the least important go first, and the later of two equals" {
+  drawing = [line(0), line(Int.min_value()), line(0), line(Int.max_value())]
+  expect planner(1000).plan(drawing).kept == [3, 0, 2, 1]
+  expect planner(320).plan(drawing).kept == [3, 0]
+  expect planner(320).plan(drawing).dropped == [2, 1]
+}
+
+test "a frame that's one point short loses a whole stroke" {
+  drawing = [line(2), line(1)]
+  needed = planner(1000).plan(drawing).needed
+  expect planner(needed).plan(drawing).dropped.is_empty()
+  expect planner(needed - 1).plan(drawing).frame.samples
+    == planner(needed - 1).plan([line(2)]).frame.samples
+}
+
+test "a stroke that can never fit takes the less important ones with it" {
+  speck = Stroke { colors: [red], points: [Point(0, 0), Point(500, 0)] }
+  expect planner(60).plan([speck]).kept == [0]
+  expect planner(60).plan([line(1), speck]).kept.is_empty()
+}
+
+test "an empty drawing is a dark frame" {
+  expect planner(3).plan([]).frame.samples == [Sample { aim: field.center, color: dark }; 3]
+}
+
+test "just the kept strokes are lit, one after another" (seed: u32, frame_size: SmallFrame) {
+  // Each stroke has its index in its color.
+  var drawing = scattered_strokes(seed, 20)
+  for index, edit stroke in drawing {
+    stroke.colors = [Color { red: 255, green: 0, blue: u8(index) }]
+  }
+
+  plan = planner(frame_size).plan(drawing)
+  var lit =
+    plan.frame.samples.filter(sample => sample.is_lit()).map(sample => Int(sample.color.blue))
+  lit.dedup()
+  expect lit.sorted() == plan.kept.sorted()
+
+  if plan.dropped.first() is some(next) {
+    one_more = (plan.kept + [next]).map(index => drawing[index])
+    expect planner(2000).plan(one_more).needed > frame_size
+  }
+}
+
+test "a line through a forbidden circle is dark only near it" {
+  var guarded = planner(400)
+  guarded.projector.forbidden.push(:circle(Circle { center: field.center, radius: 5000 }))
+  var beam = parked, lit = List<Int>()
+  for sample in guarded.plan([line(0)]).frame.samples {
+    sweep = guarded.projector.mirrors.sweep(beam, sample.aim)
+    if sample.is_lit() { lit.extend(sweep.path.map(spot => spot.x / 65_536)) }
+    beam = sweep.end
+  }
+
+  expect lit.all(x => x.abs() >= 5000)
+  expect lit.any(x => 5000 <= x < 5400) and lit.any(x => -5400 < x <= -5000)
+}
