@@ -1,6 +1,7 @@
 // The areas that must stay dark. Each includes its own border.
 must not panic
 
+import json { Json }
 import ./field { Bounds, Fine, Point, Spot, fine_per_unit }
 
 // The largest covers the whole field from any center.
@@ -14,6 +15,8 @@ pub data Circle { center: Point, radius: Radius }
 pub type Polygon = List<Point> where is_convex(it), "must be convex, with 3 corners or more"
 
 pub type Area = rectangle(Rectangle) | circle(Circle) | polygon(Polygon)
+
+pub Area is Json
 
 // What it means to be in an area. The code below shares nothing with this.
 pub spec fn Area.contains(self, spot: Spot) -> Bool {

@@ -39,3 +39,6 @@ pub fn scattered_strokes(seed: Int, count: Int) -> List<Stroke> {
 
   drawing
 }
+
+// A show that has every kind of area, and a crowded second frame.
+pub const small_show: Str = embed "../test/small.json"

@@ -2,6 +2,7 @@
 // so it lags behind a moving aim, and overshoots one that stops suddenly.
 must not panic
 
+import json { Json }
 import ./field { Fine, Point, Spot, fine_per_unit, max_fine, min_fine }
 
 // The aim is held for the whole of a point, while the simulation takes this many steps.
@@ -30,6 +31,8 @@ pub type Velocity = Int where min_fine - max_fine <= it <= max_fine - min_fine
 
 // A mirror as the artist describes it: its natural frequency, and its share of critical damping.
 pub data Response { hertz: Hertz, damping_percent: DampingPercent }
+
+pub Response is Json
 
 pub type Mirror { radians_per_tick: Gain, stiffness: Gain, drag: Gain }
 pub data Mirrors { x: Mirror, y: Mirror }

@@ -1,4 +1,5 @@
 // The artist's outlines, and the straight edges that they're made of.
+import json { Json }
 import ./field { Point, Spot }
 import ./samples { Color }
 
@@ -13,6 +14,8 @@ pub data Stroke {
   closed: Bool = false,
   points: Outline,
 }
+
+pub Stroke is Json
 
 // `length` is in fine units.
 pub data Edge { from: Point, to: Point, color: Color, length: Int } where length > 0

@@ -1,0 +1,47 @@
+// The artist's file, which README.md describes. Every number's range is checked as it's read.
+import json { Json }
+import ./areas { Area }
+import ./interlock { Projector, Speed }
+import ./mirrors { Hertz, Mirror, Mirrors, Response }
+import ./planner { FrameSize, Planner }
+import ./strokes { Stroke }
+import ./tuning { Tolerance }
+
+pub data Responses { x: Response, y: Response }
+pub data Drawing { strokes: List<Stroke> }
+
+// The stream's format has 16 bits for the count.
+pub type Drawings = List<Drawing> where 1 <= it.size <= 65_535, "must have 1 to 65535 frames"
+
+// `forbidden` has no default, so that leaving it out can't pass for a safe room.
+pub data Show {
+  points_per_second: Hertz,
+  points_per_frame: FrameSize,
+  mirrors: Responses,
+  tolerance: Tolerance = 256,
+  min_speed: Speed = 4,
+  forbidden: List<Area>,
+  frames: Drawings,
+}
+  where mirrors.x.can_run_at(points_per_second) and mirrors.y.can_run_at(points_per_second),
+    "points_per_second must be 4 to 200 times each mirror's hertz"
+
+Show is Json
+
+pub fn parse(source: [u8]) -> Show { json.decode_strict<Show>(source) }
+
+pub fn Show.planner(self) -> Planner {
+  claim result.projector.forbidden == @forbidden and result.projector.min_speed == @min_speed
+  claim result.frame_size == @points_per_frame
+
+  pair = Mirrors {
+    x: Mirror(@mirrors.x, @points_per_second),
+    y: Mirror(@mirrors.y, @points_per_second),
+  }
+
+  Planner {
+    projector: Projector { mirrors: pair, forbidden: @forbidden, min_speed: @min_speed },
+    tuning: tuning.tune(pair, @tolerance),
+    frame_size: @points_per_frame,
+  }
+}
