@@ -1,11 +1,14 @@
 // The artist's file, which README.md describes. Every number's range is checked as it's read.
 import json { Json }
+import parallel
 import ./areas { Area }
 import ./interlock { Projector, Speed }
 import ./mirrors { Hertz, Mirror, Mirrors, Response }
-import ./planner { FrameSize, Planner }
+import ./planner { FrameSize, Plan, Planner }
 import ./strokes { Stroke }
 import ./tuning { Tolerance }
+
+const frames_per_batch = 64
 
 pub data Responses { x: Response, y: Response }
 pub data Drawing { strokes: List<Stroke> }
@@ -43,5 +46,17 @@ pub fn Show.planner(self) -> Planner {
     projector: Projector { mirrors: pair, forbidden: @forbidden, min_speed: @min_speed },
     tuning: tuning.tune(pair, @tolerance),
     frame_size: @points_per_frame,
+  }
+}
+
+// Passes each frame's index and plan to `handle`, in order. Frames don't depend on each other, so
+// they're planned on all cores, a batch at a time to bound the memory.
+pub fn Show.each_plan<E>(self, handle: fn(Int, Plan) fails E) {
+  bench = @planner()
+  for start in 0..@frames.size by frames_per_batch {
+    batch = @frames[start..].first_items(frames_per_batch)
+    for at, plan in parallel.map(batch, drawing => bench.plan(drawing.strokes)) {
+      handle(start + at, plan)
+    }
   }
 }
