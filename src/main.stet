@@ -2,32 +2,64 @@
 import cli
 import io
 import system
+import ./ilda
+import ./planner { Plan }
 import ./report
 import ./shows { Show }
 
 // Plans laser shows for a pair of sluggish mirrors.
 type Command =
-  | check(show: cli.File)  // report how each frame fits
+  | check(show: cli.File)       // report how each frame fits
+  | pack(show: cli.File, Pack)  // write the point stream, as an ILDA file
+
+data Pack {
+  out: cli.File,  // where to write it
+}
 
 Command is cli.Cli
+Pack is cli.Cli { out as "-o --out" }
 
-type Failure = bad_show(Text) | bad_arguments(Text)
+type Failure = bad_show(Text) | bad_arguments(Text) | write_failed(Text)
 
 fn load(file: cli.File) -> Show {
   source = io.read(file.path()) catch e { fail Failure.bad_arguments("{e}") }
   shows.parse(source) catch e { fail Failure.bad_show("{file.text()}: {e}") }
 }
 
-fn check_show(show: Show) {
+// A file is replaced whole or not at all, so a projector never gets part of a show.
+fn save(out: cli.File, input: cli.File, fill: fn(fn([u8]) fails io.Error) fails io.Error) {
+  {
+    if io.is_same_file(out.path(), input.path()) {
+      fail Failure.bad_arguments("the output would overwrite the show")
+    }
+
+    io.save_with(out.path(), fill)
+  } catch io.Error(e) {
+    fail Failure.write_failed("{e}")
+  }
+}
+
+fn plan_and_report<E>(show: Show, handle: fn(Int, Plan) fails E) {
   Console.print("points are {show.planner().tuning.spacing} units apart")
-  show.each_plan(
-    (index, plan) => Console.print(report.describe(index, show.frames[index].strokes, plan))
-  )
+  show.each_plan((index, plan) => {
+    Console.print(report.describe(index, show.frames[index].strokes, plan))
+    handle(index, plan)
+  })
+}
+
+fn pack_show(file: cli.File, options: Pack) {
+  show = load(file)
+  frame_count = u16(show.frames.size)
+  save(options.out, file, add => {
+    plan_and_report(show, (index, plan) => add(ilda.pack(plan.frame, u16(index), frame_count)))
+    add(ilda.ending(frame_count))
+  })
 }
 
 fn run(command: Command) {
   match command {
-    :check(file) => check_show(load(file))
+    :check(file) => plan_and_report(load(file), (_, _) => {})
+    :pack(file, options) => pack_show(file, options)
   }
 }
 
@@ -41,6 +73,7 @@ fn main() -> u8 {
     return match failure {
       :bad_show(message) => report_error(1, message)
       :bad_arguments(message) => report_error(2, message)
+      :write_failed(message) => report_error(3, message)
     }
   }
 

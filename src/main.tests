@@ -1,5 +1,7 @@
 // These tests run the real main on a simulated machine.
-import server/scenarios { CommandResult, run_command }
+import server/scenarios {
+  CommandResult, check_all_or_nothing, read_file, read_file_bytes, run_command, write_file,
+}
 import ./fixtures { small_show }
 
 fn with_tool(scene: fn()) {
@@ -32,5 +34,31 @@ test "a bad show exits with 1, and a bad command with 2" with scenarios {
       == refused(1, `empty.json: "points_per_second": is needed`)
     expect run_command("check missing") == refused(2, `"missing": no such file or folder`)
     expect run_command("check").exit_code == 2
+  })
+}
+
+test "pack writes each frame at its full size, and reports too" with scenarios {
+  with_tool(() => {
+    expect run_command("pack show.json -o show.ild") == CommandResult { stdout: small_report }
+    stream = read_file_bytes("show.ild") else panic("nothing was written")
+    expect stream.size == 2 * (32 + 500 * 8) + 32
+    expect stream[4032..].starts_with("ILDA") and stream.be16(4032 + 26) == 1
+  })
+}
+
+test "pack leaves the show alone, and says when it can't write" with scenarios {
+  with_tool(() => {
+    expect run_command("pack show.json -o ./show.json")
+      == refused(2, "the output would overwrite the show")
+    expect read_file("show.json") == small_show
+    expect run_command("pack show.json -o no/show.ild")
+      == refused(3, `"no/show.ild": no such file or folder`)
+  })
+}
+
+test "whatever fails, the stream is the old one or the new one" with scenarios {
+  with_tool(() => {
+    write_file("show.ild", "old")
+    check_all_or_nothing("pack show.json -o show.ild")
   })
 }
