@@ -2,22 +2,33 @@
 import cli
 import io
 import system
+import ./camera { PictureSize }
 import ./ilda
 import ./planner { Plan }
+import ./preview
 import ./report
 import ./shows { Show }
 
 // Plans laser shows for a pair of sluggish mirrors.
 type Command =
-  | check(show: cli.File)       // report how each frame fits
-  | pack(show: cli.File, Pack)  // write the point stream, as an ILDA file
+  | check(show: cli.File)             // report how each frame fits
+  | pack(show: cli.File, Pack)        // write the point stream, as an ILDA file
+  | preview(show: cli.File, Preview)  // draw what the beam would, as an animated PNG
 
 data Pack {
   out: cli.File,  // where to write it
 }
 
+data Preview {
+  out: cli.File,            // where to write it
+  frame: Size?,             // draw only this frame, counting from 0
+  size: PictureSize = 640,  // the width and height in pixels
+  overlay: Bool,            // also show the forbidden areas and the dark beam
+}
+
 Command is cli.Cli
 Pack is cli.Cli { out as "-o --out" }
+Preview is cli.Cli { out as "-o --out" }
 
 type Failure = bad_show(Text) | bad_arguments(Text) | write_failed(Text)
 
@@ -40,11 +51,16 @@ fn save(out: cli.File, input: cli.File, fill: fn(fn([u8]) fails io.Error) fails 
 }
 
 fn plan_and_report<E>(show: Show, handle: fn(Int, Plan) fails E) {
-  Console.print("points are {show.planner().tuning.spacing} units apart")
-  show.each_plan((index, plan) => {
-    Console.print(report.describe(index, show.frames[index].strokes, plan))
-    handle(index, plan)
-  })
+  bench = show.planner()
+  Console.print("points are {bench.tuning.spacing} units apart")
+  shows.map_frames(
+    show.frames,
+    drawing => bench.plan(drawing.strokes),
+    (index, plan) => {
+      Console.print(report.describe(index, show.frames[index].strokes, plan))
+      handle(index, plan)
+    },
+  )
 }
 
 fn pack_show(file: cli.File, options: Pack) {
@@ -56,10 +72,24 @@ fn pack_show(file: cli.File, options: Pack) {
   })
 }
 
+fn preview_show(file: cli.File, options: Preview) {
+  show = load(file)
+  last = show.frames.size - 1
+  (start, end) = (options.frame else 0, options.frame else last)
+  if end > last {
+    fail Failure.bad_arguments("--frame must be 0 to {last} for this show")
+  }
+
+  save(options.out, file, add => {
+    preview.write(show, show.frames[start..end + 1], options.size, options.overlay, add)
+  })
+}
+
 fn run(command: Command) {
   match command {
     :check(file) => plan_and_report(load(file), (_, _) => {})
     :pack(file, options) => pack_show(file, options)
+    :preview(file, options) => preview_show(file, options)
   }
 }
 

@@ -62,3 +62,19 @@ test "whatever fails, the stream is the old one or the new one" with scenarios {
     check_all_or_nothing("pack show.json -o show.ild")
   })
 }
+
+test "preview animates the whole show, or draws one frame" with scenarios {
+  with_tool(() => {
+    expect run_command("preview show.json -o all.png --size 32") == CommandResult {}
+    animated = read_file_bytes("all.png") else panic("nothing was written")
+    expect animated.be32(16) == 32 and animated.contains("fdAT")
+
+    expect run_command("preview show.json -o one.png --size 16 --frame 1 --overlay")
+      == CommandResult {}
+    still = read_file_bytes("one.png") else panic("nothing was written")
+    expect still.be32(16) == 16 and not still.contains("acTL")
+
+    expect run_command("preview show.json -o one.png --frame 2")
+      == refused(2, "--frame must be 0 to 1 for this show")
+  })
+}

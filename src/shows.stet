@@ -49,14 +49,15 @@ pub fn Show.planner(self) -> Planner {
   }
 }
 
-// Passes each frame's index and plan to `handle`, in order. Frames don't depend on each other, so
-// they're planned on all cores, a batch at a time to bound the memory.
-pub fn Show.each_plan<E>(self, handle: fn(Int, Plan) fails E) {
-  bench = @planner()
-  for start in 0..@frames.size by frames_per_batch {
-    batch = @frames[start..].first_items(frames_per_batch)
-    for at, plan in parallel.map(batch, drawing => bench.plan(drawing.strokes)) {
-      handle(start + at, plan)
-    }
+// Passes each frame's index, and what `make` makes of it, to `handle` in order. Frames don't depend
+// on each other, so they're made on all cores, a batch at a time to bound the memory.
+pub fn map_frames<T, E>(
+  frames: [Drawing],
+  make: pure fn(Drawing) -> T,
+  handle: fn(Int, T) fails E,
+) {
+  for start in 0..frames.size by frames_per_batch {
+    batch = frames[start..].first_items(frames_per_batch)
+    for at, made in parallel.map(batch, make) { handle(start + at, made) }
   }
 }

@@ -37,10 +37,13 @@ test "a mistake is refused, with its place" {
   expect refusal("[0, -30000], ", "") == `"frames[1].strokes[1].points": must have 2 points or more`
 }
 
-test "a long show's frames are each planned once, in order" {
-  var show = parse(small_show), stroke_counts = List<(Int, Int)>()
-  show.frames =
-    List.filled_by(130, count => Drawing { strokes: fixtures.scattered_strokes(1, count) })
-  show.each_plan((index, plan) => stroke_counts.push((index, plan.kept.size + plan.dropped.size)))
+test "a long show's frames are each handled once, in order" {
+  frames = List.filled_by(130, count => Drawing { strokes: fixtures.scattered_strokes(1, count) })
+  var stroke_counts = List<(Int, Int)>()
+  map_frames(
+    frames,
+    drawing => drawing.strokes.size,
+    (index, count) => stroke_counts.push((index, count)),
+  )
   expect stroke_counts == List.filled_by(130, index => (index, index))
 }
