@@ -15,7 +15,7 @@ const subpixels = 256
 // A color channel's value is multiplied by this for a beam that crosses a pixel at its usual speed.
 const usual_exposure = 256
 
-// The exposure at which a channel is half as bright as it can be.
+// The exposure at which a pixel is half as bright as it can be.
 const half_bright = 48 * usual_exposure
 
 // The haze around a line, in 1024ths for each pixel.
@@ -161,16 +161,18 @@ fn Camera.with_glow(self, film: [Light]) -> List<Light> {
   hazy
 }
 
-// A little of each channel spills into the others, so that a hot spot burns to white.
+// The channels are scaled together, which keeps the hue. A little of each spills into the others,
+// as it does in the eye.
 fn develop(light: Light, background: Color) -> Color {
   spill = (Int(light[0]) + light[1] + light[2]) / 64
+  full = max(max(light[0], light[1]), light[2]) + spill + half_bright
   Color {
-    red: brighten(background.red, light[0] + spill),
-    green: brighten(background.green, light[1] + spill),
-    blue: brighten(background.blue, light[2] + spill),
+    red: brighten(background.red, light[0] + spill, full),
+    green: brighten(background.green, light[1] + spill, full),
+    blue: brighten(background.blue, light[2] + spill, full),
   }
 }
 
-fn brighten(value: Int, exposure: Int) -> u8 {
-  u8(value + (255 - value) * exposure / (exposure + half_bright))
+fn brighten(value: Int, exposure: Int, full: Int) -> u8 {
+  u8(value + (255 - value) * exposure / full)
 }

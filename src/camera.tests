@@ -35,3 +35,8 @@ test "the overlay shows forbidden areas and dark travel" {
   expect pixel(pixels, 47, 0) == dark and pixel(pixels, 63, 32) == dark
   expect pixel(pixels, 58, 15) == travel_tint and pixel(pixels, 32, 31) == travel_tint
 }
+
+test "a bright orange doesn't turn yellow" {
+  orange = develop([200_000, 100_000, 0], dark)
+  expect orange.red > 230 and 115 <= orange.green <= 128
+}
