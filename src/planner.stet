@@ -9,6 +9,10 @@ import ./tuning { Tuning }
 import ./field
 import ./tour
 
+// Most frames fit whole, and take one try. A huge one isn't ordered whole just to find that it
+// doesn't.
+const first_try = 4096
+
 // The stream's format has 16 bits for it.
 pub type FrameSize = Int where 1 <= it <= 65_535
 
@@ -51,7 +55,7 @@ fn rank(drawing: [Stroke]) -> List<Int> {
 // Each try is ordered afresh, since losing a stroke changes the best way around the others.
 fn Planner.trace_most(self, ranked: [Stroke]) -> (Int, List<Sample>) {
   var fitting = 0, traced = List<Sample>(), too_many = ranked.size + 1
-  var count = ranked.size  // Most frames fit whole, so that's tried before bisecting.
+  var count = min(ranked.size, first_try)
   while count > fitting {
     if @try_tracing(ranked[..count]) is some(more) {
       (fitting, traced) = (count, more)
@@ -59,7 +63,12 @@ fn Planner.trace_most(self, ranked: [Stroke]) -> (Int, List<Sample>) {
       too_many = count
     }
 
-    count = (fitting + too_many) / 2
+    // Double the count until it's too many, and then bisect.
+    count = if too_many > ranked.size {
+      min(2 * count, ranked.size)
+    } else {
+      (fitting + too_many) / 2
+    }
   }
 
   (fitting, traced)

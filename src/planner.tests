@@ -72,3 +72,10 @@ test "a line through a forbidden circle is dark only near it" {
   expect lit.all(x => x.abs() >= 5000)
   expect lit.any(x => 5000 <= x < 5400) and lit.any(x => -5400 < x <= -5000)
 }
+
+test "a frame can keep more strokes than are tried at first" {
+  dots =
+    List.filled(first_try + 100, Stroke { colors: [red], points: [field.center, field.center] })
+  expect planner(10).plan(dots).dropped.is_empty()
+  expect planner(10).plan(dots + [line(0)]).dropped == [dots.size]
+}
