@@ -50,26 +50,33 @@ fn save(out: cli.File, input: cli.File, fill: fn(fn([u8]) fails io.Error) fails 
   }
 }
 
-fn plan_and_report<E>(show: Show, handle: fn(Int, Plan) fails E) {
+// Passes each frame's plan to `handle`, and returns the report on all of them.
+fn plan_show<E>(show: Show, handle: fn(Int, Plan) fails E) -> Text {
   bench = show.planner()
-  Console.print("points are {bench.tuning.spacing} units apart")
+  var text = "points are {bench.tuning.spacing} units apart"
   shows.map_frames(
     show.frames,
     drawing => bench.plan(drawing.strokes),
     (index, plan) => {
-      Console.print(report.describe(index, show.frames[index].strokes, plan))
+      text.add("\n{report.describe(index, show.frames[index].strokes, plan)}")
       handle(index, plan)
     },
   )
+
+  text
 }
 
 fn pack_show(file: cli.File, options: Pack) {
   show = load(file)
   frame_count = u16(show.frames.size)
+  var text = ""
   save(options.out, file, add => {
-    plan_and_report(show, (index, plan) => add(ilda.pack(plan.frame, u16(index), frame_count)))
+    text = plan_show(show, (index, plan) => add(ilda.pack(plan.frame, u16(index), frame_count)))
     add(ilda.ending(frame_count))
   })
+
+  // This comes last, because a closed pipe ends the program.
+  Console.print(text)
 }
 
 fn preview_show(file: cli.File, options: Preview) {
@@ -87,7 +94,7 @@ fn preview_show(file: cli.File, options: Preview) {
 
 fn run(command: Command) {
   match command {
-    :check(file) => plan_and_report(load(file), (_, _) => {})
+    :check(file) => Console.print(plan_show(load(file), (_, _) => {}))
     :pack(file, options) => pack_show(file, options)
     :preview(file, options) => preview_show(file, options)
   }

@@ -1,0 +1,36 @@
+#!/usr/bin/env python3
+"""Runs the built program at its limits: the most frames, the most points and the largest picture."""
+import json
+import os
+import pathlib
+import random
+import subprocess
+
+PROGRAM = os.environ["PROGRAM"]
+SMALL = json.loads(pathlib.Path(__file__).with_name("small.json").read_text())
+
+
+def write_show(points_per_frame, frames):
+    show = {**SMALL, "points_per_frame": points_per_frame, "frames": frames}
+    pathlib.Path("show.json").write_text(json.dumps(show))
+
+
+def dash(x, y):
+    return {"colors": ["#ff8000"], "points": [[x, y], [x + 500, y + 300]]}
+
+
+# The stream is saved even if nobody reads the report, as with `| head`.
+write_show(50, [{"strokes": [dash(0, 0)]}] * 65535)
+with subprocess.Popen([PROGRAM, "pack", "show.json", "-o", "long.ild"], stdout=subprocess.PIPE) as run:
+    run.stdout.close()
+assert os.path.getsize("long.ild") == 65535 * (32 + 50 * 8) + 32
+
+rng = random.Random(1)
+crowd = [dash(rng.randint(-32000, 32000), rng.randint(-32000, 32000)) for _ in range(100_000)]
+write_show(65535, [{"strokes": crowd}])
+report = subprocess.check_output([PROGRAM, "pack", "show.json", "-o", "wide.ild"], text=True)
+assert os.path.getsize("wide.ild") == 32 + 65535 * 8 + 32
+kept = int(report.splitlines()[1].split()[2])
+assert kept > 3000 and kept + report.count("dropped") == len(crowd), kept
+
+subprocess.check_call([PROGRAM, "preview", "show.json", "-o", "wide.png", "--size", "2048", "--overlay"])
