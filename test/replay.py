@@ -1,0 +1,123 @@
+#!/usr/bin/env python3
+"""Checks the built program's files with code that shares nothing with it.
+
+The stream is played on mirrors in floating point, with its frames repeated and out of order, and the
+preview is read with zlib.
+"""
+import json
+import math
+import os
+import pathlib
+import struct
+import subprocess
+import zlib
+
+PROGRAM = os.environ["PROGRAM"]
+EXAMPLE = pathlib.Path(__file__).parent.parent / "examples" / "regatta.json"
+TICKS = 8
+
+
+def read_frames(stream):
+    """Returns each frame as a list of (x, y, color), where the color is None if it's blanked."""
+    frames, at = [], 0
+    while True:
+        magic, count, number = struct.unpack_from(">8s16xHH", stream, at)
+        assert magic == b"ILDA\0\0\0\5"
+        at += 32
+        if count == 0:
+            assert at == len(stream)
+            return frames
+        assert number == len(frames)
+        records = struct.iter_unpack(">hhBBBB", stream[at : at + 8 * count])
+        frames.append([
+            (x, y, None if status & 0x40 else f"#{red:02x}{green:02x}{blue:02x}")
+            for x, y, status, blue, green, red in records
+        ])
+        at += 8 * count
+
+
+class Mirror:
+    def __init__(self, response, points_per_second):
+        self.rate = math.tau * response["hertz"] / points_per_second / TICKS
+        self.damping = response["damping_percent"] / 100
+        self.position = self.velocity = 0.0
+
+    def tick(self, aim):
+        self.velocity += self.rate * (self.rate * (aim - self.position) - 2 * self.damping * self.velocity)
+        self.position += self.velocity
+        if not -32768 <= self.position <= 32767:
+            self.position, self.velocity = min(max(self.position, -32768), 32767), 0.0
+
+
+def edges(points, closed):
+    corners = [complex(*point) for point in points]
+    return list(zip(corners, corners[1:] + (corners[:1] if closed else [])))
+
+
+def distance(spot, start, end):
+    along = min(max(((spot - start) / (end - start)).real, 0), 1)
+    return abs(spot - start - along * (end - start))
+
+
+def is_inside(spot, area):
+    [(kind, shape)] = area.items()
+    if kind == "circle":
+        return abs(spot - complex(*shape["center"])) < shape["radius"]
+    if kind == "rectangle":
+        (left, bottom), (right, top) = shape["from"], shape["to"]
+        return left < spot.real < right and bottom < spot.imag < top
+    return len({((spot - start) / (end - start)).imag > 0 for start, end in edges(shape, True)}) == 1
+
+
+def check_stream(show):
+    pathlib.Path("show.json").write_text(json.dumps(show))
+    subprocess.check_output([PROGRAM, "pack", "show.json", "-o", "show.ild"])
+    frames = read_frames(pathlib.Path("show.ild").read_bytes())
+    assert [len(frame) for frame in frames] == [show["points_per_frame"]] * len(show["frames"])
+
+    across, up = (Mirror(show["mirrors"][axis], show["points_per_second"]) for axis in "xy")
+    for index in [5, 0, 0, 3, 1, 4, 2]:
+        outlines = {}
+        for stroke in show["frames"][index]["strokes"]:
+            for at, edge in enumerate(edges(stroke["points"], stroke.get("closed"))):
+                outlines.setdefault(stroke["colors"][at % len(stroke["colors"])], []).append(edge)
+
+        lit_length = 0
+        for x, y, color in frames[index]:
+            for _ in range(TICKS):
+                across.tick(x)
+                up.tick(y)
+                if color is None:
+                    continue
+                spot = complex(across.position, up.position)
+                move = math.hypot(across.velocity, up.velocity)
+                assert not any(is_inside(spot, area) for area in show["forbidden"]), (index, spot)
+                assert move * TICKS >= show["min_speed"], (index, spot)
+                assert any(distance(spot, *edge) <= show["tolerance"] for edge in outlines[color]), spot
+                lit_length += move
+        assert lit_length > 300_000, "most of the drawing should be lit"
+
+
+def check_preview():
+    subprocess.check_call([PROGRAM, "preview", EXAMPLE, "-o", "show.png", "--size", "200"])
+    file = pathlib.Path("show.png").read_bytes()
+    assert file.startswith(b"\x89PNG\r\n\x1a\n")
+    pictures, at = set(), 8
+    while at < len(file):
+        size, kind = struct.unpack_from(">I4s", file, at)
+        body = file[at + 8 : at + 8 + size]
+        assert struct.unpack_from(">I", file, at + 8 + size) == (zlib.crc32(kind + body),)
+        if kind == b"fcTL":
+            assert struct.unpack_from(">HH", body, 20) == (1900, 40000)
+        if kind in (b"IDAT", b"fdAT"):
+            pictures.add(zlib.decompress(body if kind == b"IDAT" else body[4:]))
+        at += 12 + size
+    assert [len(picture) for picture in pictures] == [200 * (1 + 3 * 200)] * 6
+
+
+example = json.loads(EXAMPLE.read_text())
+check_stream({**example, "tolerance": 256, "min_speed": 4})
+
+ringing = {"hertz": 1500, "damping_percent": 25}
+check_stream({**example, "tolerance": 6000, "min_speed": 100, "mirrors": {"x": ringing, "y": ringing}})
+check_preview()
