@@ -14,3 +14,21 @@
 5. A crowded frame loses whole strokes, and never one that matters more than one that it keeps.
 6. A color changes where I drew the change, however far the mirrors lag.
 7. All of this still holds when frames are repeated, or played in another order.
+
+## Other rules
+- An area includes its border.
+- A color lasts for a whole point, so a point is dark if any part of it would be a hazard. The test
+  for areas uses the upright box around the beam's path in that point, so it errs toward dark.
+- If the tolerance makes the spacing less than `min_speed`, strokes are darkened as stopped.
+- The mirrors have end stops at the edges of the field, so the beam never leaves it.
+- Leaving the center and parking there count toward a frame's points. Spare points are dark, and
+  spent parked.
+- Of two equally important strokes, the later one in the file is dropped first.
+- A crowded frame keeps a number of strokes such that the next one wouldn't fit. It's found by
+  bisection, so a larger number that fits only by a luckier order may be missed.
+- A stroke uses its points even where an area hides it, or its color is black.
+- An open stroke may be drawn from either end, and a closed one from any of its points.
+- There are no dots: a stroke with no length counts as kept, but draws nothing. Details that are
+  smaller than the tolerance may be lost too.
+- A show with an unknown field is refused.
+- An output file is replaced whole or not at all, and can't be the show itself.
