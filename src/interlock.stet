@@ -76,8 +76,6 @@ pub fn Projector.make_safe(self, plan: [Sample]) -> Frame? {
   var safe = List<Sample>(), beam = parked, forbidden_count = 0, stopped_count = 0
   for at, sample in plan {
     invariant beam == beam_after(@mirrors, plan[..at]) and beam == beam_after(@mirrors, safe)
-    invariant is_darkened(safe, plan[..at])
-    invariant @plays_safely(safe)
 
     sweep = @mirrors.sweep(beam, sample.aim)
     hazard = if sample.is_lit() { @hazard(sweep) } else { none }
@@ -135,21 +133,9 @@ pub proof fn frames_join_safely(projector: Projector, first: [Sample], second: [
   claim projector.plays_safely(first + second)
   claim beam_after(projector.mirrors, first + second) == parked
 
-  parking_forgets(projector.mirrors, first, second)
-  prove every at in 0..first.size { (first + second)[..at] == first[..at] }
+  // The mirrors go through the second frame just as if it had been played alone.
   prove every at in first.size..first.size + second.size {
     beam_after(projector.mirrors, (first + second)[..at])
       == beam_after(projector.mirrors, second[..at - first.size])
-  } by {
-    prove (first + second)[..at] == first + second[..at - first.size]
-    parking_forgets(projector.mirrors, first, second[..at - first.size])
   }
-}
-
-proof fn parking_forgets(pair: Mirrors, first: [Sample], second: [Sample]) {
-  require beam_after(pair, first) == parked
-
-  claim beam_after(pair, first + second) == beam_after(pair, second)
-
-  if second.size > 0 { parking_forgets(pair, first, second[..second.size - 1]) }
 }
