@@ -79,3 +79,13 @@ test "a frame can keep more strokes than are tried at first" {
   expect planner(10).plan(dots).dropped.is_empty()
   expect planner(10).plan(dots + [line(0)]).dropped == [dots.size]
 }
+
+test "a loop that's shorter than the spacing is still lit" {
+  speck = Stroke {
+    colors: [red],
+    closed: true,
+    points: each([Point(26_699, -4950), Point(26_665, -4763)], [field.center, Point(100, 0)]),
+  }
+
+  expect planner(200).plan([speck]).frame.samples.count(sample => sample.is_lit()) >= 3
+}

@@ -9,6 +9,9 @@ import ./tuning { Tuning }
 // Nobody sees an overshoot in the dark, so travel is this many times as fast as drawing.
 const travel_speedup = 8
 
+// With fewer, the aim could step right over a small loop, and the beam would never move.
+const min_stroke_points = 6
+
 pub data FrameFull {}
 
 pub type Tracer {
@@ -70,7 +73,7 @@ fn Tracer.move_in_dark(edit self, aim: Point) fails FrameFull { @emit(aim, _ => 
 fn Tracer.draw(edit self, edges: [Edge]) fails FrameFull {
   require not edges.is_empty()
 
-  spacing = @tuning.spacing * fine_per_unit
+  spacing = min(@tuning.spacing * fine_per_unit, edges.sum(edge => edge.length) / min_stroke_points)
   var distance = spacing, beam_edge = 0
   for at, edge in edges {
     while at > 0 and not @can_turn_onto(edge) {
