@@ -1,6 +1,5 @@
 // Photographs a frame. It plays the samples on the mirrors and knows nothing of strokes, so the
 // picture shows what the stream would really draw, and a slow beam leaves a brighter line.
-import arrays
 import ./areas { Area }
 import ./field { Bounds, Spot, min_fine }
 import ./interlock { Frame, Projector }
@@ -114,10 +113,12 @@ inline fn Camera.each_step(self, from: Spot, to: Spot, visit: fn(Int, Int, Int))
 
 // Shares one step's light among the four pixels whose centers are around it.
 fn Camera.expose(self, edit film: [Light], x: Int, y: Int, color: Color, steps: Int) {
-  light = arrays.map(
-    [color.red, color.green, color.blue],
-    value => u32(value * @exposure_per_tick / steps),
-  )
+  light: Light = [
+    u32(color.red * @exposure_per_tick / steps),
+    u32(color.green * @exposure_per_tick / steps),
+    u32(color.blue * @exposure_per_tick / steps),
+  ]
+
   for (row, row_share) in neighbors(y) {
     for (column, column_share) in neighbors(x) {
       if 0 <= row < @size and 0 <= column < @size {
