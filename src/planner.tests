@@ -1,6 +1,7 @@
 import ./areas { Circle }
 import ./field { Point }
-import ./fixtures { matched_mirrors, red, scattered_strokes }
+import ./fixtures { matched_mirrors, polyline, red, scattered_strokes }
+import ./glows { play, stray_glow, unlit_place }
 import ./samples { Color }
 
 type SmallFrame = Int where 1 <= it <= 1200
@@ -88,4 +89,32 @@ test "a loop that's shorter than the spacing is still lit" {
   }
 
   expect planner(200).plan([speck]).frame.samples.count(sample => sample.is_lit()) >= 3
+}
+
+// The finished frame lights all of each kept stroke, and nothing else.
+fn expect_faithful(bench: Planner, drawing: [Stroke]) -> Plan {
+  plan = bench.plan(drawing)
+  kept = plan.kept.map(index => drawing[index])
+  light = play(bench.projector.mirrors, plan.frame.samples)
+  expect stray_glow(light, kept, bench.tuning.tolerance) == none
+  expect unlit_place(light, kept, bench.tuning.tolerance) == none
+  plan
+}
+
+test "a crowded frame draws its kept strokes whole" (seed: u32, frame_size: SmallFrame) {
+  _ = expect_faithful(planner(frame_size), scattered_strokes(seed, 20))
+}
+
+test "a stroke of thousands of edges is drawn whole, or not at all" {
+  var spiral = polyline(List.filled_by(5000, at => {
+    (radius, angle) = (F64(2000 + 6 * at), F64(at) / 200.0)
+    (x, y) = (radius * angle.cos(), radius * angle.sin())
+    Point(x.to_int_clamped(-32_768, 32_767), y.to_int_clamped(-32_768, 32_767))
+  }))
+
+  spiral.closed = each(false, true)
+  if each(false, true) { spiral.points.reverse() }
+  plan = expect_faithful(planner(5000), [spiral])
+  expect plan.kept == [0]
+  expect not planner(plan.needed - 1).plan([spiral]).frame.samples.any(sample => sample.is_lit())
 }

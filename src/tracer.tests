@@ -1,6 +1,6 @@
-import math { tau }
 import random
-import ./fixtures { blue, green, matched_mirrors, mirror, red }
+import ./fixtures { green, matched_mirrors, mirror, polyline, red, scribble }
+import ./glows { play, stray_glow, unlit_place }
 import ./strokes { Stroke }
 import ./tuning { tune }
 
@@ -13,33 +13,6 @@ fn traced(pair: Mirrors, drawn: [Stroke], capacity: Size = 1_000_000) -> List<Sa
   for stroke in drawn { tracer.trace(stroke.edges_from(0)) }
   tracer.finish()
 }
-
-// Where the beam is, in units, at one tick of a lit sample.
-data Glow { x: F64, y: F64, color: Color }
-
-fn play(pair: Mirrors, plan: [Sample]) -> List<Glow> {
-  var beam = parked, light = List<Glow>()
-  for sample in plan {
-    sweep = pair.sweep(beam, sample.aim)
-    beam = sweep.end
-    if not sample.is_lit() { continue }
-    for spot in sweep.path {
-      light.push(Glow { x: F64(spot.x) / 65_536.0, y: F64(spot.y) / 65_536.0, color: sample.color })
-    }
-  }
-
-  expect beam == parked
-  light
-}
-
-fn Glow.distance_to(self, from: Point, to: Point) -> F64 {
-  (across, up) = (F64(to.x - from.x), F64(to.y - from.y))
-  (x, y) = (@x - F64(from.x), @y - F64(from.y))
-  share = ((x * across + y * up) / max(across * across + up * up, 1.0)).clamp(0.0, 1.0)
-  ((x - share * across).powi(2) + (y - share * up).powi(2)).sqrt()
-}
-
-fn polyline(take points: List<Point>) -> Stroke { Stroke { colors: [red, green, blue], points } }
 
 // The number of samples that wait at the corner when a line along the x axis turns toward a point.
 fn pause_before(pair: Mirrors, next: Point) -> Int {
@@ -96,37 +69,10 @@ test "a stroke with no length takes no points" {
   expect traced(usual_mirrors(), [polyline([Point(5, 5), Point(5, 5)])]).is_empty()
 }
 
-// A random walk, which may be a jagged scribble, a wavy line or a coil.
-fn scribble(edit rng: random.Rng) -> Stroke {
-  longest = 30.0 * 100.0.pow(rng.float())
-  (curl, wobble) = (rng.float().powi(3), tau * rng.float().powi(3))
-  var points = List<Point>(), x = 0.0, y = 0.0, heading = tau * rng.float()
-  for _ in 0..rng.between(2, 30) {
-    heading += curl + wobble * (rng.float() - 0.5)
-    length = longest * rng.float()
-    (x, y) = (x + length * heading.cos(), y + length * heading.sin())
-    points.push(Point(x.to_int_clamped(-32_768, 32_767), y.to_int_clamped(-32_768, 32_767)))
-  }
-
-  polyline(points)
-}
-
-// All of the light is near an edge of its own color, and some is near each of the stroke's points.
 fn expect_faithful(pair: Mirrors, stroke: Stroke) {
-  edges = stroke.edges_from(0)
   light = play(pair, traced(pair, [stroke]))
-  near = F64(tolerance)
-  for glow in light {
-    expect edges.any(
-      edge => edge.color == glow.color and glow.distance_to(edge.from, edge.to) <= near
-    )
-  }
-
-  for edge in edges {
-    for point in [edge.from, edge.to] {
-      expect light.any(glow => glow.distance_to(point, point) <= near)
-    }
-  }
+  expect stray_glow(light, [stroke], tolerance) == none
+  expect unlit_place(light, [stroke], tolerance) == none
 }
 
 test "the lit beam follows any outline, on any mirrors" (seed: u32, are_matched: Bool) {
