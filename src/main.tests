@@ -14,9 +14,9 @@ fn refused(exit_code: u8, message: Str) -> CommandResult {
 }
 
 const small_report = """
-  points are 242 units apart
-  frame 0: 1 of 1 strokes in 411 of 500 points; darkened 43 as forbidden, 0 as stopped
-  frame 1: 1 of 3 strokes in 338 of 500 points; darkened 42 as forbidden, 1 as stopped
+  points are 233 units apart
+  frame 0: 1 of 1 strokes in 424 of 500 points; darkened 44 as forbidden, 0 as stopped
+  frame 1: 1 of 3 strokes in 348 of 500 points; darkened 44 as forbidden, 1 as stopped
     dropped stroke 0 (importance 0)
     dropped stroke 2 "rope" (importance 1)
 

@@ -17,8 +17,9 @@ const gain_bits = 28
 const gain_of_one = 1 << gain_bits
 const tau_as_gain = 1_686_629_713
 
-// Friction holds a mirror that's this near its aim and this slow. That brings it exactly to rest,
-// so that every frame can start from the same state.
+// A mirror that's aimed at the center sticks there once it's this near and this slow. That brings
+// it exactly to rest, so that every frame can start from the same state. It mustn't stick to any
+// other aim, or it would follow a creeping one with no lag, and run ahead of the other mirror.
 const sticking_distance = 2 * fine_per_unit
 const sticking_velocity = fine_per_unit / 16
 
@@ -64,8 +65,8 @@ pub fn Mirror.new(response: Response, points_per_second: Hertz) -> Mirror {
 // One step of semi-implicit Euler integration.
 fn Mirror.tick(self, motion: Motion, aim: Fine) -> Motion {
   error = aim - motion.position
-  if error.abs() < sticking_distance and motion.velocity.abs() < sticking_velocity {
-    return Motion { position: aim }
+  if aim == 0 and error.abs() < sticking_distance and motion.velocity.abs() < sticking_velocity {
+    return Motion {}
   }
 
   force = @stiffness * error - @drag * motion.velocity

@@ -38,7 +38,18 @@ test "a lightly damped mirror overshoots, and a heavily damped one doesn't" {
   pair = Mirrors { x: mirror(1000, 30), y: mirror(1000, 150) }
   spots = step_response(pair, Point(10_000, 10_000), 300)
   expect spots.map(spot => spot.x / fine_per_unit / 100).max() == 137  // The textbook has 37%.
-  expect spots.map(spot => spot.y).max() == 10_000 * fine_per_unit
+
+  // This is in hundredths of a unit, since rounding moves a mirror by a little less than that.
+  expect spots.map(spot => 100 * spot.y / fine_per_unit).max() == 1_000_000
+}
+
+test "a mirror lags a creeping aim by as long as the textbook says" {
+  (hertz, percent, speed) = (each(150, 400, 2000), each(10, 100, 200), each(1, 2, 10))
+  pair = matched_mirrors(hertz, percent)
+  var beam = parked
+  for point in 1..=3000 { beam = pair.sweep(beam, Point(point * speed, 0)).end }
+  lag = (3000.0 - F64(beam.x.position) / F64(speed * fine_per_unit))
+  expect (lag - F64(2 * percent * points_per_second) / (100.0 * tau * F64(hertz))).abs() < 1.0
 }
 
 test "an overshoot ends at the edge of the field" {

@@ -2,14 +2,21 @@ import ./areas { Circle }
 import ./field { Point }
 import ./fixtures { matched_mirrors, polyline, red, scattered_strokes }
 import ./glows { play, stray_glow, unlit_place }
+import ./interlock { Speed }
+import ./mirrors { Mirrors }
 import ./samples { Color }
+import ./tuning { Tolerance }
 
 type SmallFrame = Int where 1 <= it <= 1200
 
-fn planner(frame_size: FrameSize) -> Planner {
-  pair = matched_mirrors(2000, 65)
-  projector = Projector { mirrors: pair, forbidden: [], min_speed: 4 }
-  Planner { projector, tuning: tuning.tune(pair, 256), frame_size }
+fn planner(
+  frame_size: FrameSize,
+  pair: Mirrors = matched_mirrors(2000, 65),
+  tolerance: Tolerance = 256,
+  min_speed: Speed = 4,
+) -> Planner {
+  projector = Projector { mirrors: pair, forbidden: [], min_speed }
+  Planner { projector, tuning: tuning.tune(pair, tolerance), frame_size }
 }
 
 fn line(importance: Int) -> Stroke {
@@ -117,4 +124,12 @@ test "a stroke of thousands of edges is drawn whole, or not at all" {
   plan = expect_faithful(planner(5000), [spiral])
   expect plan.kept == [0]
   expect not planner(plan.needed - 1).plan([spiral]).frame.samples.any(sample => sample.is_lit())
+}
+
+test "a shallow line stays within the finest tolerance" {
+  bench = planner(2000, matched_mirrors(400, 100), 16)
+  drawing = [polyline([field.center, Point(10_000, 590)])]
+  light = play(bench.projector.mirrors, bench.plan(drawing).frame.samples)
+  expect not light.is_empty()
+  expect stray_glow(light, drawing, 16) == none
 }
