@@ -16,6 +16,18 @@ pub fn matched_mirrors(hertz: Hertz, damping_percent: DampingPercent) -> Mirrors
   Mirrors { x: mirror(hertz, damping_percent), y: mirror(hertz, damping_percent) }
 }
 
+// A number that's as likely to be in any one octave of its range as in another.
+pub fn log_between(edit rng: random.Rng, low: Int, high: Int) -> Int {
+  (F64(low) * (F64(high) / F64(low)).pow(rng.float())).round().to_int_clamped(low, high)
+}
+
+// Half of the pairs are matched.
+pub fn random_mirrors(edit rng: random.Rng) -> Mirrors {
+  x = mirror(log_between(edit rng, 150, 7500), rng.between(10, 200))
+  y = mirror(log_between(edit rng, 150, 7500), rng.between(10, 200))
+  Mirrors { x, y: if rng.chance(0.5) { x } else { y } }
+}
+
 pub const red = Color { red: 255, green: 0, blue: 0 }
 pub const green = Color { red: 0, green: 255, blue: 0 }
 pub const blue = Color { red: 0, green: 0, blue: 255 }
@@ -24,9 +36,10 @@ pub fn polyline(take points: List<Point>) -> Stroke {
   Stroke { colors: [red, green, blue], points }
 }
 
-// A random walk, which may be a jagged scribble, a wavy line or a coil.
-pub fn scribble(edit rng: random.Rng) -> Stroke {
-  longest = 30.0 * 100.0.pow(rng.float())
+// A random walk, which may be a jagged scribble, a wavy line or a coil. Its edges may be much
+// shorter than the tolerance, or much longer.
+pub fn scribble(edit rng: random.Rng, tolerance: Int = 256) -> Stroke {
+  longest = F64(log_between(edit rng, tolerance / 9, 24 * tolerance))
   (curl, wobble) = (rng.float().powi(3), tau * rng.float().powi(3))
   var points = List<Point>(), x = 0.0, y = 0.0, heading = tau * rng.float()
   for _ in 0..rng.between(2, 30) {
@@ -36,7 +49,7 @@ pub fn scribble(edit rng: random.Rng) -> Stroke {
     points.push(Point(x.to_int_clamped(-32_768, 32_767), y.to_int_clamped(-32_768, 32_767)))
   }
 
-  polyline(points)
+  Stroke { ..polyline(points), closed: rng.chance(0.25) }
 }
 
 // Small open and closed strokes all over the field. Many have the same importance.

@@ -4,7 +4,7 @@
 must not panic
 
 import ./areas { Area }
-import ./field { Bounds, Spot, fine_per_unit }
+import ./field { Spot, fine_per_unit }
 import ./mirrors { Beam, Mirrors, Sweep, parked, ticks_per_point }
 import ./samples { Sample, dark }
 
@@ -100,17 +100,9 @@ type Hazard = forbidden | stopped
 fn Projector.hazard(self, sweep: Sweep) -> Hazard? {
   claim if result is none { @is_harmless(sweep) }
 
-  bounds = bounds_of(sweep)
+  bounds = sweep.bounds()
   if not @forbidden.all(area => area.is_clear_of(bounds)) { return :forbidden }
   if stops(sweep, @min_speed) { :stopped } else { none }
-}
-
-fn bounds_of(sweep: Sweep) -> Bounds {
-  claim every tick in 0..=ticks_per_point { result.has(sweep.path[tick]) }
-
-  var bounds = Bounds { low: sweep.path[0], high: sweep.path[0] }
-  for spot in sweep.path { bounds = bounds.including(spot) }
-  bounds
 }
 
 fn stops(sweep: Sweep, min_speed: Speed) -> Bool {

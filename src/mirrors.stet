@@ -3,7 +3,7 @@
 must not panic
 
 import json { Json }
-import ./field { Fine, Point, Spot, fine_per_unit, max_fine, min_fine }
+import ./field { Bounds, Fine, Point, Spot, fine_per_unit, max_fine, min_fine }
 
 // The aim is held for the whole of a point, while the simulation takes this many steps.
 pub const ticks_per_point = 8
@@ -90,6 +90,14 @@ pub fn Mirrors.sweep(self, start: Beam, aim: Point) -> Sweep {
   }
 
   Sweep { path, end: beam }
+}
+
+pub fn Sweep.bounds(self) -> Bounds {
+  claim every tick in 0..=ticks_per_point { result.has(@path[tick]) }
+
+  var bounds = Bounds { low: @path[0], high: @path[0] }
+  for spot in @path { bounds = bounds.including(spot) }
+  bounds
 }
 
 // Whether each mirror is within a margin of its aim, and too slow to swing out of it again.

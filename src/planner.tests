@@ -1,11 +1,14 @@
+import random
 import ./areas { Circle }
 import ./field { Point }
-import ./fixtures { matched_mirrors, polyline, red, scattered_strokes }
+import ./fixtures {
+  log_between, matched_mirrors, mirror, polyline, random_mirrors, red, scattered_strokes, scribble,
+}
 import ./glows { play, stray_glow, unlit_place }
 import ./interlock { Speed }
 import ./mirrors { Mirrors }
+import ./nearness { Tolerance }
 import ./samples { Color }
-import ./tuning { Tolerance }
 
 type SmallFrame = Int where 1 <= it <= 1200
 
@@ -130,6 +133,24 @@ test "a shallow line stays within the finest tolerance" {
   bench = planner(2000, matched_mirrors(400, 100), 16)
   drawing = [polyline([field.center, Point(10_000, 590)])]
   light = play(bench.projector.mirrors, bench.plan(drawing).frame.samples)
+  expect not light.is_empty()
+  expect stray_glow(light, drawing, 16) == none
+}
+
+test "no light strays, at any tolerance and on any mirrors" (seed: u32) {
+  var rng = random.new(seed)
+  (pair, tolerance) = (random_mirrors(edit rng), log_between(edit rng, 16, 32_767))
+  drawing = [scribble(edit rng, tolerance), scribble(edit rng, tolerance)]
+  plan = planner(65_535, pair, tolerance, log_between(edit rng, 1, 64)).plan(drawing)
+  kept = plan.kept.map(index => drawing[index])
+  expect stray_glow(play(pair, plan.frame.samples), kept, tolerance) == none
+}
+
+test "mirrors that are too unlike to keep to a line go dark where they leave it" {
+  // Even at one unit a point, one is 127 units behind the other.
+  pair = Mirrors { x: mirror(150, 200), y: mirror(2000, 20) }
+  drawing = [polyline([field.center, Point(1000, 3000)])]
+  light = play(pair, planner(9000, pair, 16, 1).plan(drawing).frame.samples)
   expect not light.is_empty()
   expect stray_glow(light, drawing, 16) == none
 }

@@ -4,9 +4,10 @@ import parallel
 import ./areas { Area }
 import ./interlock { Projector, Speed }
 import ./mirrors { Hertz, Mirror, Mirrors, Response }
+import ./nearness { Tolerance }
 import ./planner { FrameSize, Plan, Planner }
 import ./strokes { Stroke }
-import ./tuning { Tolerance }
+import ./tuning
 
 const frames_per_batch = 64
 

@@ -1,7 +1,8 @@
 // Turns strokes into samples. It runs the mirrors as it goes, so each pause lasts as long as they
 // need, and each color changes when the beam gets there.
-import ./field { Point, Spot, fine_per_unit }
+import ./field { Bounds, Point, fine_per_unit }
 import ./mirrors { Beam, Mirrors, Sweep, parked, ticks_per_point }
+import ./nearness { Tolerance, is_near_line, is_on }
 import ./samples { Color, Sample, dark }
 import ./strokes { Edge }
 import ./tuning { Tuning }
@@ -110,21 +111,37 @@ fn Tracer.can_turn_onto(self, edge: Edge) -> Bool {
 // shifts each change of color by the lag at that place.
 fn Tracer.move_in_light(edit self, aim: Point, reached: [Edge], edit beam_edge: Int)
     fails FrameFull {
-  @emit(aim, halfway => {
+  tolerance = @tuning.tolerance
+  @emit(aim, sweep => {
+    halfway = sweep.path[ticks_per_point / 2]
     ahead = reached[beam_edge + 1..]
     if ahead.find_last_where(edge => edge.progress(halfway) >= 0) is some(passed) {
       beam_edge += passed + 1
     }
 
-    reached[beam_edge].color
+    // The spacing should keep the beam this near, but the worst mirrors stray at any spacing.
+    edge = reached[beam_edge]
+    if keeps_to(sweep, edge, tolerance) { edge.color } else { dark }
   })
 }
 
-// Adds a sample, whose color depends on where the beam is halfway through it.
-inline fn Tracer.emit(edit self, aim: Point, color_at: fn(Spot) -> Color) fails FrameFull {
+fn keeps_to(sweep: Sweep, edge: Edge, tolerance: Tolerance) -> Bool {
+  claim if result {
+    every spot in sweep.path { is_on(spot, edge.from, edge.to, tolerance) }
+  }
+
+  // The first test is quicker, and is nearly always enough.
+  is_near_line(sweep.bounds(), edge.from, edge.to, tolerance)
+    or sweep.path.all(
+      spot => is_near_line(Bounds.between(spot, spot), edge.from, edge.to, tolerance)
+    )
+}
+
+// Adds a sample, whose color depends on where the beam goes during it.
+inline fn Tracer.emit(edit self, aim: Point, color_at: fn(Sweep) -> Color) fails FrameFull {
   if @samples.size >= @capacity { fail FrameFull {} }
   sweep = @mirrors.sweep(@beam, aim)
-  @samples.push(Sample { aim, color: color_at(sweep.path[ticks_per_point / 2]) })
+  @samples.push(Sample { aim, color: color_at(sweep) })
   @aim = aim
   @beam = sweep.end
 }

@@ -1,9 +1,7 @@
 // Finds how fast a pair of mirrors can draw, by trying them on a test line.
 import ./field { Point, fine_per_unit }
 import ./mirrors { Mirrors, parked, ticks_per_point }
-
-// How many units the lit beam may stray from the artist's outline.
-pub type Tolerance = Int where 16 <= it <= 32_767
+import ./nearness { Tolerance }
 
 // `spacing` is the distance between a stroke's points, in units.
 pub data Tuning { tolerance: Tolerance, spacing: Int } where 1 <= spacing <= 2 * tolerance
