@@ -41,7 +41,7 @@ spec fn Projector.is_harmless(self, sweep: Sweep) -> Bool {
   keeps_moving(sweep, @min_speed) and every area in @forbidden { keeps_out(sweep, area) }
 }
 
-spec fn keeps_moving(sweep: Sweep, min_speed: Int) -> Bool {
+pub spec fn keeps_moving(sweep: Sweep, min_speed: Int) -> Bool {
   least = min_speed * fine_per_unit
   every tick in 0..ticks_per_point {
     (sweep.path[tick + 1].x - sweep.path[tick].x).abs() * ticks_per_point >= least
@@ -105,7 +105,7 @@ fn Projector.hazard(self, sweep: Sweep) -> Hazard? {
   if stops(sweep, @min_speed) { :stopped } else { none }
 }
 
-fn stops(sweep: Sweep, min_speed: Speed) -> Bool {
+pub fn stops(sweep: Sweep, min_speed: Speed) -> Bool {
   claim result == not keeps_moving(sweep, min_speed)
 
   least_move = min_speed * (fine_per_unit / ticks_per_point)

@@ -28,6 +28,16 @@ test "check reports on each frame" with scenarios {
   })
 }
 
+test "check names a kept stroke that can't be lit from end to end" with scenarios {
+  with_tool(() => {
+    write_file("slow.json", small_show.replace(`"forbidden"`, `"min_speed": 300, "forbidden"`))
+    expect run_command("check slow.json").stdout.lines().filter(line => line.contains("gaps")) == [
+      `  gaps in stroke 0 "box", where the beam is too slow or strays`,
+      `  gaps in stroke 1 "mast", where the beam is too slow or strays`,
+    ]
+  })
+}
+
 test "a bad show exits with 1, and a bad command with 2" with scenarios {
   with_tool(() => {
     expect run_command("check empty.json")

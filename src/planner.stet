@@ -4,7 +4,7 @@ import ./interlock { Frame, Projector, beam_after }
 import ./mirrors { parked }
 import ./samples { Sample, dark }
 import ./strokes { Stroke }
-import ./tracer { FrameFull, Tracer }
+import ./tracer { FrameFull, Leg, Tracer }
 import ./tuning { Tuning }
 import ./field
 import ./tour
@@ -18,9 +18,12 @@ pub type FrameSize = Int where 1 <= it <= 65_535
 
 pub data Planner { projector: Projector, tuning: Tuning, frame_size: FrameSize }
 
-// `kept` and `dropped` are indexes into the drawing, with the most important first. `needed` is the
-// number of points before the frame was padded.
-pub data Plan { frame: Frame, kept: List<Int>, dropped: List<Int>, needed: Size }
+// `kept` and `dropped` are indexes into the drawing, with the most important first. `legs` has one
+// for each of `kept`. `needed` is the number of points before the frame was padded.
+pub data Plan { frame: Frame, kept: List<Int>, legs: List<Leg>, dropped: List<Int>, needed: Size }
+
+// The samples that draw some strokes, and each stroke's leg.
+data Tracing { samples: List<Sample> = [], legs: List<Leg> = [] }
 
 pub fn Planner.plan(self, drawing: [Stroke]) -> Plan {
   claim result.frame.samples.size == @frame_size
@@ -32,10 +35,16 @@ pub fn Planner.plan(self, drawing: [Stroke]) -> Plan {
   }
 
   ranking = rank(drawing)
-  (count, traced) = @trace_most(ranking.map(index => drawing[index]))
+  Tracing { samples: traced, legs } = @trace_most(ranking.map(index => drawing[index]))
   padding = List.filled(@frame_size - traced.size, Sample { aim: field.center, color: dark })
   frame = @projector.make_safe(traced + padding) else panic("a traced frame parks the mirrors")
-  Plan { frame, kept: ranking[..count], dropped: ranking[count..], needed: traced.size }
+  Plan {
+    frame,
+    kept: ranking[..legs.size],
+    legs,
+    dropped: ranking[legs.size..],
+    needed: traced.size,
+  }
 }
 
 // The strokes' indexes, with the most important first. Of two equals, the earlier one comes first.
@@ -51,10 +60,10 @@ fn rank(drawing: [Stroke]) -> List<Int> {
   List.filled_by(drawing.size, index => index).sorted_by(index => -i128(drawing[index].importance))
 }
 
-// Returns how many of the leading strokes fit, such that one more wouldn't, and their samples.
+// Traces as many of the leading strokes as fit, such that one more wouldn't.
 // Each try is ordered afresh, since losing a stroke changes the best way around the others.
-fn Planner.trace_most(self, ranked: [Stroke]) -> (Int, List<Sample>) {
-  var fitting = 0, traced = List<Sample>(), too_many = ranked.size + 1
+fn Planner.trace_most(self, ranked: [Stroke]) -> Tracing {
+  var fitting = 0, traced = Tracing {}, too_many = ranked.size + 1
   var count = min(ranked.size, first_try)
   while count > fitting {
     if @try_tracing(ranked[..count]) is some(more) {
@@ -71,14 +80,17 @@ fn Planner.trace_most(self, ranked: [Stroke]) -> (Int, List<Sample>) {
     }
   }
 
-  (fitting, traced)
+  traced
 }
 
-fn Planner.try_tracing(self, drawing: [Stroke]) -> List<Sample>? {
-  var pen = Tracer(@projector.mirrors, @tuning, @frame_size)
+fn Planner.try_tracing(self, drawing: [Stroke]) -> Tracing? {
+  var pen = Tracer(@projector.mirrors, @tuning, @projector.min_speed, @frame_size)
+  var legs = List.filled(drawing.size, Leg {})
   for visit in tour.order(drawing) {
-    pen.trace(drawing[visit.stroke].edges_from(visit.entry)) catch FrameFull(_) { return none }
+    edges = drawing[visit.stroke].edges_from(visit.entry)
+    legs[visit.stroke] = pen.trace(edges) catch FrameFull(_) { return none }
   }
 
-  pen.finish() catch FrameFull(_) { return none }
+  traced = pen.finish() catch FrameFull(_) { return none }
+  Tracing { samples: traced, legs }
 }

@@ -137,13 +137,17 @@ test "a shallow line stays within the finest tolerance" {
   expect stray_glow(light, drawing, 16) == none
 }
 
-test "no light strays, at any tolerance and on any mirrors" (seed: u32) {
+test "no light strays and no gap goes unreported, at any tolerance and on any mirrors" (seed: u32) {
   var rng = random.new(seed)
   (pair, tolerance) = (random_mirrors(edit rng), log_between(edit rng, 16, 32_767))
   drawing = [scribble(edit rng, tolerance), scribble(edit rng, tolerance)]
   plan = planner(65_535, pair, tolerance, log_between(edit rng, 1, 64)).plan(drawing)
   kept = plan.kept.map(index => drawing[index])
-  expect stray_glow(play(pair, plan.frame.samples), kept, tolerance) == none
+  light = play(pair, plan.frame.samples)
+  expect stray_glow(light, kept, tolerance) == none
+  for at, leg in plan.legs {
+    if leg.outcome is not :broken { expect unlit_place(light, [kept[at]], tolerance) == none }
+  }
 }
 
 test "mirrors that are too unlike to keep to a line go dark where they leave it" {

@@ -9,11 +9,20 @@ pub fn describe(index: Int, drawing: [Stroke], plan: Plan) -> Text {
   var text = "frame {index}: {plan.kept.size} of {drawing.size} strokes"
   text.add(" in {plan.needed} of {frame.samples.size} points;")
   text.add(" darkened {frame.forbidden_count} as forbidden, {frame.stopped_count} as stopped")
+  for at, leg in plan.legs {
+    if leg.outcome is :broken {
+      text.add("\n  gaps in {label(drawing, plan.kept[at])}, where the beam is too slow or strays")
+    }
+  }
+
   for lost in reverse plan.dropped {
-    text.add("\n  dropped stroke {lost}")
-    if drawing[lost].name is some(name) { text.add(" {json.quote(name)}") }
-    text.add(" (importance {drawing[lost].importance})")
+    text.add("\n  dropped {label(drawing, lost)} (importance {drawing[lost].importance})")
   }
 
   text
+}
+
+fn label(drawing: [Stroke], index: Int) -> Text {
+  name = drawing[index].name else return "stroke {index}"
+  "stroke {index} {json.quote(name)}"
 }

@@ -46,6 +46,11 @@ pub fn Stroke.edges_from(self, entry: Int) -> List<Edge> {
   edges
 }
 
+// Where one of a chain of edges starts, or for `edges.size`, where the last one ends.
+pub fn corner(edges: [Edge], at: Int) -> Point {
+  if at == 0 { edges[0].from } else { edges[at - 1].to }
+}
+
 pub fn Edge.new(from: Point, to: Point, color: Color) -> Edge {
   require from != to
 

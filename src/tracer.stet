@@ -1,6 +1,8 @@
 // Turns strokes into samples. It runs the mirrors as it goes, so each pause lasts as long as they
 // need, and each color changes when the beam gets there.
+import ./coverage { Coverage }
 import ./field { Bounds, Point, fine_per_unit }
+import ./interlock { Speed, stops }
 import ./mirrors { Beam, Mirrors, Sweep, parked, ticks_per_point }
 import ./nearness { Tolerance, is_near_line, is_on }
 import ./samples { Color, Sample, dark }
@@ -15,24 +17,37 @@ const min_stroke_points = 6
 
 pub data FrameFull {}
 
+// A stroke is broken if its light has a gap where the beam is too slow, or strays.
+pub type Outcome = whole | broken
+
+// The samples in `start..end` draw one stroke. The travel to it is over by then.
+pub data Leg { start: Size = 0, end: Size = 0, outcome: Outcome = :whole }
+
+// The beam's progress in one pass along some edges. It's on `beam_edge`, which may be several
+// behind the aim.
+type Pass { coverage: Coverage, beam_edge: Size = 0 }
+
 pub type Tracer {
   mirrors: Mirrors,
   tuning: Tuning,
+  min_speed: Speed,
   pub readonly capacity: Size,
   samples: List<Sample> = [],
   aim: Point = field.center,
   beam: Beam = parked,
 }
 
-pub fn Tracer.new(pair: Mirrors, tuned: Tuning, capacity: Size) -> Tracer {
-  Tracer { mirrors: pair, tuning: tuned, capacity }
+pub fn Tracer.new(pair: Mirrors, tuned: Tuning, min_speed: Speed, capacity: Size) -> Tracer {
+  Tracer { mirrors: pair, tuning: tuned, min_speed, capacity }
 }
 
 // Travels to a stroke in the dark, and draws it.
-pub fn Tracer.trace(edit self, edges: [Edge]) fails FrameFull {
-  first = edges.first() else return
+pub fn Tracer.trace(edit self, edges: [Edge]) -> Leg fails FrameFull {
+  first = edges.first() else return Leg {}
   @travel_to(first.from)
-  @draw(edges)
+  start = @samples.size
+  outcome = if @draw(edges) { Outcome.whole } else { :broken }
+  Leg { start, end: @samples.size, outcome }
 }
 
 // Brings the mirrors to rest in the center, and returns all of the samples.
@@ -67,23 +82,25 @@ fn Tracer.travel_to(edit self, end: Point) fails FrameFull {
   while not @mirrors.have_settled(@beam, end, margin) { @move_in_dark(end) }
 }
 
-fn Tracer.move_in_dark(edit self, aim: Point) fails FrameFull { @emit(aim, _ => dark) }
+fn Tracer.move_in_dark(edit self, aim: Point) fails FrameFull {
+  @emit(aim, dark, @mirrors.sweep(@beam, aim).end)
+}
 
 // Points are evenly spaced along the whole stroke, so a curve of many short edges costs no more
-// than its length. The spacing only starts again after a pause.
-fn Tracer.draw(edit self, edges: [Edge]) fails FrameFull {
+// than its length. The spacing only starts again after a pause. Returns false if it left a gap.
+fn Tracer.draw(edit self, edges: [Edge]) -> Bool fails FrameFull {
   require not edges.is_empty()
 
   spacing = min(@tuning.spacing * fine_per_unit, edges.sum(edge => edge.length) / min_stroke_points)
-  var distance = spacing, beam_edge = 0
+  var distance = spacing, pass = Pass { coverage: Coverage(@tuning.tolerance) }
   for at, edge in edges {
     while at > 0 and not @can_turn_onto(edge) {
-      @move_in_light(edge.from, edges[..at], edit beam_edge)
+      @move_in_light(edge.from, edges, at - 1, edit pass)
       distance = spacing
     }
 
     while distance < edge.length {
-      @move_in_light(edge.point_at(distance), edges[..at + 1], edit beam_edge)
+      @move_in_light(edge.point_at(distance), edges, at, edit pass)
       distance += spacing
     }
 
@@ -94,9 +111,11 @@ fn Tracer.draw(edit self, edges: [Edge]) fails FrameFull {
   last = edges[edges.size - 1]
   near_end = last.length / fine_per_unit - @tuning.tolerance / 4
   loop {
-    @move_in_light(last.to, edges, edit beam_edge)
+    @move_in_light(last.to, edges, edges.size - 1, edit pass)
     if last.progress(@beam.spot()) >= near_end { break }
   }
+
+  pass.coverage.is_whole(edges)
 }
 
 // Whether the beam is lined up behind an edge, so that it can follow without cutting the corner. On
@@ -106,23 +125,28 @@ fn Tracer.can_turn_onto(self, edge: Edge) -> Bool {
   edge.offset(@beam.spot()) <= margin and edge.progress(@beam.spot()) <= margin
 }
 
-// The aim is on the last of the edges that it has `reached`, but the beam may be several behind, on
-// `beam_edge`. The sample takes the color of the edge that the beam is on halfway through it, which
-// shifts each change of color by the lag at that place.
-fn Tracer.move_in_light(edit self, aim: Point, reached: [Edge], edit beam_edge: Int)
+// The sample takes the color of the edge that the beam is on halfway through it, which shifts each
+// change of color by the lag at that place.
+fn Tracer.move_in_light(edit self, aim: Point, edges: [Edge], aim_edge: Size, edit pass: Pass)
     fails FrameFull {
-  tolerance = @tuning.tolerance
-  @emit(aim, sweep => {
-    halfway = sweep.path[ticks_per_point / 2]
-    ahead = reached[beam_edge + 1..]
-    if ahead.find_last_where(edge => edge.progress(halfway) >= 0) is some(passed) {
-      beam_edge += passed + 1
-    }
+  sweep = @mirrors.sweep(@beam, aim)
+  halfway = sweep.path[ticks_per_point / 2]
+  ahead = edges[pass.beam_edge + 1..aim_edge + 1]
+  if ahead.find_last_where(edge => edge.progress(halfway) >= 0) is some(passed) {
+    pass.beam_edge += passed + 1
+  }
 
-    // The spacing should keep the beam this near, but the worst mirrors stray at any spacing.
-    edge = reached[beam_edge]
-    if keeps_to(sweep, edge, tolerance) { edge.color } else { dark }
-  })
+  // The spacing should keep the beam this near, but the worst mirrors stray at any spacing.
+  edge = edges[pass.beam_edge]
+  is_on_edge = keeps_to(sweep, edge, @tuning.tolerance)
+  @emit(aim, if is_on_edge { edge.color } else { dark }, sweep.end)
+
+  // The interlock will darken a sample that stops.
+  if is_on_edge and not stops(sweep, @min_speed) {
+    pass.coverage.add_light(sweep, edges, pass.beam_edge)
+  } else {
+    pass.coverage.add_darkness(sweep, edges)
+  }
 }
 
 fn keeps_to(sweep: Sweep, edge: Edge, tolerance: Tolerance) -> Bool {
@@ -137,11 +161,10 @@ fn keeps_to(sweep: Sweep, edge: Edge, tolerance: Tolerance) -> Bool {
     )
 }
 
-// Adds a sample, whose color depends on where the beam goes during it.
-inline fn Tracer.emit(edit self, aim: Point, color_at: fn(Sweep) -> Color) fails FrameFull {
+// Adds a sample, which leaves the mirrors at `beam`.
+fn Tracer.emit(edit self, aim: Point, color: Color, beam: Beam) fails FrameFull {
   if @samples.size >= @capacity { fail FrameFull {} }
-  sweep = @mirrors.sweep(@beam, aim)
-  @samples.push(Sample { aim, color: color_at(sweep) })
+  @samples.push(Sample { aim, color })
   @aim = aim
-  @beam = sweep.end
+  @beam = beam
 }

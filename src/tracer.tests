@@ -9,8 +9,8 @@ const tolerance = 256
 fn usual_mirrors() -> Mirrors { matched_mirrors(1500, 70) }
 
 fn traced(pair: Mirrors, drawn: [Stroke], capacity: Size = 1_000_000) -> List<Sample> {
-  var tracer = Tracer(pair, tune(pair, tolerance), capacity)
-  for stroke in drawn { tracer.trace(stroke.edges_from(0)) }
+  var tracer = Tracer(pair, tune(pair, tolerance), 4, capacity)
+  for stroke in drawn { _ = tracer.trace(stroke.edges_from(0)) }
   tracer.finish()
 }
 
