@@ -10,10 +10,12 @@ pub type Coverage {
   pub readonly tolerance: Tolerance,
   pub readonly corners: Size = 0,
   pub readonly has_gap: Bool = false,
-  last_lit: Point? = none,
+  last_lit: Point,
 }
 
-pub fn Coverage.new(tolerance: Tolerance) -> Coverage { Coverage { tolerance } }
+pub fn Coverage.new(start: Point, tolerance: Tolerance) -> Coverage {
+  Coverage { tolerance, last_lit: start }
+}
 
 pub fn Coverage.is_whole(self, edges: [Edge]) -> Bool { @corners > edges.size and not @has_gap }
 
@@ -28,8 +30,7 @@ pub fn Coverage.add_light(edit self, sweep: Sweep, edges: [Edge], beam_edge: Int
 }
 
 pub fn Coverage.add_darkness(edit self, sweep: Sweep, edges: [Edge]) {
-  last_lit = @last_lit else return
-  if @corners <= edges.size and not is_near_point(sweep.end.spot(), last_lit, @tolerance) {
+  if @corners <= edges.size and not is_near_point(sweep.end.spot(), @last_lit, @tolerance) {
     @has_gap = true
   }
 }

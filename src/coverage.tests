@@ -5,7 +5,7 @@ import ./mirrors { Beam, Motion }
 // the tolerance is 25.
 fn is_covered(pattern: Str) -> Bool {
   edges = [Edge(field.center, Point(70, 0), red), Edge(Point(70, 0), Point(140, 0), red)]
-  var coverage = Coverage(25)
+  var coverage = Coverage(field.center, 25)
   for at, mark in pattern.bytes {
     end = Beam { x: Motion { position: 10 * at * fine_per_unit }, y: Motion {} }
     sweep = Sweep { path: [end.spot(); 9], end }

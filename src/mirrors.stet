@@ -35,7 +35,8 @@ pub data Response { hertz: Hertz, damping_percent: DampingPercent }
 
 pub Response is Json
 
-pub type Mirror { radians_per_tick: Gain, stiffness: Gain, drag: Gain }
+// `response_time` is about how many points it takes to get up to a new speed.
+pub type Mirror { radians_per_tick: Gain, stiffness: Gain, drag: Gain, response_time: Int }
 pub data Mirrors { x: Mirror, y: Mirror }
 
 pub data Motion { position: Fine = 0, velocity: Velocity = 0 }
@@ -59,8 +60,18 @@ pub fn Mirror.new(response: Response, points_per_second: Hertz) -> Mirror {
     radians_per_tick,
     stiffness: radians_per_tick * radians_per_tick / gain_of_one,
     drag: 2 * radians_per_tick * response.damping_percent / 100,
+    response_time: response_time(response, points_per_second),
   }
 }
+
+// With damping d, a mirror lags by 2d radians of its swing, and its ringing fades in 1/d.
+fn response_time(response: Response, points_per_second: Hertz) -> Int {
+  percent = response.damping_percent
+  hundredths = 2 * percent + 10_000 / percent
+  (hundredths * points_per_second * gain_of_one).ceil_div(100 * tau_as_gain * response.hertz)
+}
+
+pub fn Mirrors.response_time(self) -> Int { max(@x.response_time, @y.response_time) }
 
 // One step of semi-implicit Euler integration.
 fn Mirror.tick(self, motion: Motion, aim: Fine) -> Motion {

@@ -4,7 +4,7 @@ import ./interlock { Frame, Projector, beam_after }
 import ./mirrors { parked }
 import ./samples { Sample, dark }
 import ./strokes { Stroke }
-import ./tracer { FrameFull, Leg, Tracer }
+import ./tracer { FrameFull, Leg, Tracer, max_capacity }
 import ./tuning { Tuning }
 import ./field
 import ./tour
@@ -13,8 +13,7 @@ import ./tour
 // doesn't.
 const first_try = 4096
 
-// The stream's format has 16 bits for it.
-pub type FrameSize = Int where 1 <= it <= 65_535
+pub type FrameSize = Int where 1 <= it <= max_capacity
 
 pub data Planner { projector: Projector, tuning: Tuning, frame_size: FrameSize }
 

@@ -158,3 +158,67 @@ test "mirrors that are too unlike to keep to a line go dark where they leave it"
   expect not light.is_empty()
   expect stray_glow(light, drawing, 16) == none
 }
+
+test "the light reaches the ends and the corners, though the mirrors creep into a pause" {
+  (hertz, percent, tolerance) = each((400, 150, 64), (400, 100, 16), (150, 200, 16), (150, 70, 64))
+  points: List<Point> = each(
+    [field.center, Point(5000, 0)],
+    [field.center, Point(10_000, 590)],
+    [field.center, Point(3, 1)],
+    [field.center, Point(2000, 0), Point(2000, 2000), Point(2000, 500), Point(0, 1500)],
+  )
+
+  bench = planner(20_000, matched_mirrors(hertz, percent), tolerance)
+  plan = expect_faithful(bench, [Stroke { ..polyline(points), closed: each(false, true) }])
+  expect plan.legs.map(leg => leg.outcome) == [:flown]
+}
+
+test "a stroke is lit whole if the spacing and the border leave room" (seed: u32) {
+  var rng = random.new(seed)
+  (pair, tolerance) = (random_mirrors(edit rng), log_between(edit rng, 16, 2000))
+  var bench = planner(65_535, pair, tolerance)
+  min_speed = log_between(edit rng, 1, max(bench.tuning.spacing / 4, 1))
+  bench.projector.min_speed = min_speed
+  stroke = scribble(edit rng, tolerance)
+  room = 32_767 - tolerance - 4 * min_speed * pair.response_time()
+  if bench.tuning.spacing >= 4 and stroke.points.all(point => point.jump_to(field.center) <= room) {
+    plan = expect_faithful(bench, [stroke])
+    expect plan.legs.all(leg => leg.outcome is not :broken)
+
+    // Flights that were given up take no room. The first try does have to fit, and it's the only
+    // one at the highest `min_speed`.
+    with_pauses = planner(65_535, pair, tolerance, 65_535).plan([stroke]).needed
+    bench.frame_size = max(max(plan.needed, with_pauses), 1)
+    expect bench.plan([stroke]).legs == plan.legs
+  }
+}
+
+test "a frame with no room to fly a stroke drops it, and doesn't draw it with gaps" {
+  zigzag = polyline(List.filled_by(8, at => Point(1000 * at, 1000 * (at % 2))))
+  var bench = planner(9000, matched_mirrors(400, 150), 64)
+  plan = bench.plan([zigzag])
+  expect plan.kept == [0]
+  bench.frame_size = plan.needed - each(1, 300, 500)
+  expect bench.plan([zigzag]).dropped == [0]
+}
+
+test "a stroke that ends on the border can't be flown, so it's lit as far as it can be" {
+  pair = matched_mirrors(400, 150)
+  plan = planner(2000, pair, 64).plan([polyline([field.center, Point(32_767, 0)])])
+  expect plan.legs.map(leg => leg.outcome) == [:broken]
+  expect play(pair, plan.frame.samples).any(glow => glow.x > 32_600.0)
+}
+
+test "a finely divided circle is lit whole on sluggish mirrors" {
+  radius = each(100.0, 400.0, 3000.0)
+  points = List.filled_by(360, degrees => {
+    angle = F64(degrees).to_radians()
+    Point(
+      (radius * angle.cos()).to_int_clamped(-3000, 3000),
+      (radius * angle.sin()).to_int_clamped(-3000, 3000),
+    )
+  })
+
+  circle = Stroke { colors: [red], closed: true, points }
+  expect expect_faithful(planner(4000, matched_mirrors(400, 150), 64), [circle]).kept == [0]
+}

@@ -1,6 +1,6 @@
 // The artist's outlines, and the straight edges that they're made of.
 import json { Json }
-import ./field { Point, Spot }
+import ./field { Point, Spot, fine_per_unit, max_fine, min_fine }
 import ./samples { Color }
 
 pub type Outline = List<Point> where it.size >= 2, "must have 2 points or more"
@@ -59,8 +59,23 @@ pub fn Edge.new(from: Point, to: Point, color: Color) -> Edge {
   Edge { from, to, color, length: (squared << 16).isqrt() << 8 }
 }
 
-// The point that's this many fine units along the edge.
-pub fn Edge.point_at(self, distance: Int) -> Point { @from.toward(@to, distance, @length) }
+// The point that's this many fine units along the edge's line. That may be before or after the edge
+// itself, but no further than the border of the field.
+pub fn Edge.point_at(self, distance: Int) -> Point {
+  if distance < 0 { return point_past(@to, @from, @length, -distance) }
+  if distance > @length { return point_past(@from, @to, @length, distance - @length) }
+  @from.toward(@to, distance, @length)
+}
+
+fn point_past(from: Point, to: Point, length: Int, distance: Int) -> Point {
+  var room = distance
+  for (start, end) in [(from.x, to.x), (from.y, to.y)] {
+    border = (if end > start { max_fine } else { min_fine }) / fine_per_unit
+    if end != start { room = min(room, (border - end) * length / (end - start)) }
+  }
+
+  Point(to.x + (to.x - from.x) * room / length, to.y + (to.y - from.y) * room / length)
+}
 
 // How many units a spot is past the edge's start, in the edge's direction.
 pub fn Edge.progress(self, spot: Spot) -> Int {
@@ -74,4 +89,37 @@ pub fn Edge.progress(self, spot: Spot) -> Int {
 pub fn Edge.offset(self, spot: Spot) -> Int {
   start = @from.spot()
   ((@to.x - @from.x) * (spot.y - start.y) - (@to.y - @from.y) * (spot.x - start.x)).abs() / @length
+}
+
+// The line from the start of a chain of edges to its end, which has to be somewhere else.
+pub fn chord(edges: [Edge]) -> Edge {
+  Edge(edges[0].from, corner(edges, edges.size), edges[0].color)
+}
+
+// How many of the leading edges run along their chord, within a margin. It may not be the most.
+pub fn straight_count(edges: [Edge], margin: Int) -> Size {
+  var count = 1
+  while count < edges.size {
+    more = min(count + 1 + count / 4, edges.size)
+    if not is_straight(edges[..more], margin) { break }
+    count = more
+  }
+
+  count
+}
+
+fn is_straight(edges: [Edge], margin: Int) -> Bool {
+  if edges[0].from == corner(edges, edges.size) { return false }
+  line = chord(edges)
+  edges.all(edge => {
+    line.from.jump_to(edge.to) <= margin
+      or (line.offset(edge.to.spot()) <= margin and line.runs_with(edge))
+  })
+}
+
+// Whether two edges' directions are within 45 degrees of each other.
+fn Edge.runs_with(self, other: Edge) -> Bool {
+  (across, up) = (other.to.x - other.from.x, other.to.y - other.from.y)
+  (@to.x - @from.x) * across + (@to.y - @from.y) * up
+    >= ((@to.x - @from.x) * up - (@to.y - @from.y) * across).abs()
 }

@@ -1,5 +1,4 @@
-import ./field { fine_per_unit }
-import ./fixtures { blue, green, red }
+import ./fixtures { blue, green, polyline, red }
 
 const a = Point(0, 0)
 const b = Point(30, 40)
@@ -32,4 +31,19 @@ test "measuring along and across an edge" {
   expect edge.progress(c.spot()) == 18 and edge.offset(c.spot()) == 24
   expect edge.progress(Point(-3, -4).spot()) == -5
   expect Edge(Point(-32_768, -32_768), Point(32_767, 32_767), red).length / fine_per_unit == 92_680
+}
+
+test "an edge's line goes on both ways, as far as the border" {
+  edge = Edge(a, b, red)
+  expect edge.point_at(-10 * fine_per_unit) == Point(-6, -8)
+  expect edge.point_at(60 * fine_per_unit) == Point(36, 48)
+  expect edge.point_at(-90_000 * fine_per_unit) == Point(-24_576, -32_768)
+  expect edge.point_at(90_000 * fine_per_unit) == Point(24_575, 32_767)
+}
+
+test "edges are straight until they bend out of the margin, or turn back" {
+  last = each(Point(400, 90), Point(250, 0), a)
+  edges = polyline([a, Point(100, 5), Point(200, -5), Point(300, 0), last]).edges_from(0)
+  expect straight_count(edges, 10) == 3
+  expect straight_count(edges, 4) == 1
 }

@@ -1,12 +1,14 @@
 // Turns strokes into samples. It runs the mirrors as it goes, so each pause lasts as long as they
 // need, and each color changes when the beam gets there.
+part flights
+
 import ./coverage { Coverage }
 import ./field { Bounds, Point, fine_per_unit }
 import ./interlock { Speed, stops }
 import ./mirrors { Beam, Mirrors, Sweep, parked, ticks_per_point }
 import ./nearness { Tolerance, is_near_line, is_on }
 import ./samples { Color, Sample, dark }
-import ./strokes { Edge }
+import ./strokes { Edge, chord, straight_count }
 import ./tuning { Tuning }
 
 // Nobody sees an overshoot in the dark, so travel is this many times as fast as drawing.
@@ -15,17 +17,36 @@ const travel_speedup = 8
 // With fewer, the aim could step right over a small loop, and the beam would never move.
 const min_stroke_points = 6
 
+// The stream's format has 16 bits for a frame's size.
+pub const max_capacity = 65_535
+
 pub data FrameFull {}
 
-// A stroke is broken if its light has a gap where the beam is too slow, or strays.
-pub type Outcome = whole | broken
+// How a stroke was drawn.
+pub type Outcome =
+  | paused  // whole, with pauses at its corners
+  | flown   // whole, with run-ups and run-outs in the dark
+  | broken  // with pauses, and with gaps where the beam is too slow or strays
 
 // The samples in `start..end` draw one stroke. The travel to it is over by then.
-pub data Leg { start: Size = 0, end: Size = 0, outcome: Outcome = :whole }
+pub data Leg { start: Size = 0, end: Size = 0, outcome: Outcome = :paused }
 
-// The beam's progress in one pass along some edges. It's on `beam_edge`, which may be several
-// behind the aim.
-type Pass { coverage: Coverage, beam_edge: Size = 0 }
+// How to aim along some edges. The first `straight` of them are taken as one line. Distances are in
+// fine units, and only a flight has a run-up.
+data Course { spacing: Int, run_up: Int = 0, straight: Size = 1 }
+
+// One pass along some edges, from the sample `start` on. The beam's edge may be several behind the
+// aim's. During a run-up, `approaching` is the line that the beam hasn't reached yet.
+data Pass {
+  start: Size,
+  coverage: Coverage,
+  approaching: Edge?,
+  aim_edge: Size = 0,
+  beam_edge: Size = 0,
+}
+
+// A place in the samples that the tracer can go back to.
+type Mark { size: Size, aim: Point, beam: Beam }
 
 pub type Tracer {
   mirrors: Mirrors,
@@ -41,13 +62,39 @@ pub fn Tracer.new(pair: Mirrors, tuned: Tuning, min_speed: Speed, capacity: Size
   Tracer { mirrors: pair, tuning: tuned, min_speed, capacity }
 }
 
-// Travels to a stroke in the dark, and draws it.
+// Travels to a stroke in the dark, and draws it. Sluggish mirrors creep into a pause, and the
+// interlock darkens a beam that creeps. If that would leave a gap, the stroke is flown instead.
 pub fn Tracer.trace(edit self, edges: [Edge]) -> Leg fails FrameFull {
-  first = edges.first() else return Leg {}
-  @travel_to(first.from)
-  start = @samples.size
-  outcome = if @draw(edges) { Outcome.whole } else { :broken }
-  Leg { start, end: @samples.size, outcome }
+  if edges.is_empty() { return Leg {} }
+  before = @mark()
+  paused = @trace_with_pauses(edges)
+  if paused.outcome is not :broken or @tuning.spacing <= @min_speed { return paused }
+
+  // A lack of room in this frame mustn't decide whether the stroke has gaps. If it's flown and
+  // overfills the frame, the next sample fails.
+  @rewind(before)
+  capacity = replace(edit @capacity, max_capacity)
+  flown = @fly(edges) catch FrameFull(_) { none }
+  @capacity = capacity
+  if flown is some(leg) { return leg }
+
+  @rewind(before)
+  @trace_with_pauses(edges)
+}
+
+fn Tracer.trace_with_pauses(edit self, edges: [Edge]) -> Leg fails FrameFull {
+  spacing = min(@tuning.spacing * fine_per_unit, edges.sum(edge => edge.length) / min_stroke_points)
+  pass = @draw(edges, Course { spacing })
+  outcome = if pass.coverage.is_whole(edges) { Outcome.paused } else { :broken }
+  Leg { start: pass.start, end: @samples.size, outcome }
+}
+
+fn Tracer.mark(self) -> Mark { Mark { size: @samples.size, aim: @aim, beam: @beam } }
+
+fn Tracer.rewind(edit self, mark: Mark) {
+  @samples.truncate(mark.size)
+  @aim = mark.aim
+  @beam = mark.beam
 }
 
 // Brings the mirrors to rest in the center, and returns all of the samples.
@@ -86,21 +133,34 @@ fn Tracer.move_in_dark(edit self, aim: Point) fails FrameFull {
   @emit(aim, dark, @mirrors.sweep(@beam, aim).end)
 }
 
-// Points are evenly spaced along the whole stroke, so a curve of many short edges costs no more
-// than its length. The spacing only starts again after a pause. Returns false if it left a gap.
-fn Tracer.draw(edit self, edges: [Edge]) -> Bool fails FrameFull {
-  require not edges.is_empty()
+// Travels to some edges, and makes one pass along them. A flight gives up at its first gap.
+//
+// Points are evenly spaced along all of the edges, so a curve of many short ones costs no more than
+// its length. The spacing only starts again after a pause.
+fn Tracer.draw(edit self, edges: [Edge], course: Course) -> Pass fails FrameFull {
+  Course { spacing, run_up, straight } = course
+  first = chord(edges[..straight])
+  @travel_to(first.point_at(-run_up))
 
-  spacing = min(@tuning.spacing * fine_per_unit, edges.sum(edge => edge.length) / min_stroke_points)
-  var distance = spacing, pass = Pass { coverage: Coverage(@tuning.tolerance) }
-  for at, edge in edges {
-    while at > 0 and not @can_turn_onto(edge) {
-      @move_in_light(edge.from, edges, at - 1, edit pass)
+  is_flight = run_up > 0
+  var pass = Pass {
+    start: @samples.size,
+    coverage: Coverage(first.from, @tuning.tolerance),
+    approaching: if is_flight { first } else { none },
+  }
+
+  var distance = spacing - run_up
+  for at in straight - 1..edges.size {
+    edge = if at < straight { first } else { edges[at] }
+    while at >= straight and not @can_turn_onto(edge) {
+      @move_in_light(edge.from, edges, edit pass)
       distance = spacing
     }
 
+    if is_flight and pass.coverage.has_gap { return pass }
+    pass.aim_edge = at
     while distance < edge.length {
-      @move_in_light(edge.point_at(distance), edges, at, edit pass)
+      @move_in_light(edge.point_at(distance), edges, edit pass)
       distance += spacing
     }
 
@@ -108,14 +168,16 @@ fn Tracer.draw(edit self, edges: [Edge]) -> Bool fails FrameFull {
   }
 
   // The light stays on while the beam catches up with the end.
-  last = edges[edges.size - 1]
+  last = if straight == edges.size { first } else { edges[edges.size - 1] }
   near_end = last.length / fine_per_unit - @tuning.tolerance / 4
   loop {
-    @move_in_light(last.to, edges, edges.size - 1, edit pass)
-    if last.progress(@beam.spot()) >= near_end { break }
+    aim = if is_flight { last.point_at(last.length + distance) } else { last.to }
+    is_running_out = is_flight and aim != @aim
+    @move_in_light(aim, edges, edit pass)
+    may_do_more = is_running_out and not pass.coverage.is_whole(edges) and not pass.coverage.has_gap
+    if last.progress(@beam.spot()) >= near_end and not may_do_more { return pass }
+    distance += spacing
   }
-
-  pass.coverage.is_whole(edges)
 }
 
 // Whether the beam is lined up behind an edge, so that it can follow without cutting the corner. On
@@ -127,11 +189,16 @@ fn Tracer.can_turn_onto(self, edge: Edge) -> Bool {
 
 // The sample takes the color of the edge that the beam is on halfway through it, which shifts each
 // change of color by the lag at that place.
-fn Tracer.move_in_light(edit self, aim: Point, edges: [Edge], aim_edge: Size, edit pass: Pass)
-    fails FrameFull {
+fn Tracer.move_in_light(edit self, aim: Point, edges: [Edge], edit pass: Pass) fails FrameFull {
   sweep = @mirrors.sweep(@beam, aim)
+  if pass.approaching is some(line) and line.progress(sweep.end.spot()) < -@tuning.tolerance / 4 {
+    @emit(aim, dark, sweep.end)
+    return
+  }
+
+  pass.approaching = none
   halfway = sweep.path[ticks_per_point / 2]
-  ahead = edges[pass.beam_edge + 1..aim_edge + 1]
+  ahead = edges[pass.beam_edge + 1..pass.aim_edge + 1]
   if ahead.find_last_where(edge => edge.progress(halfway) >= 0) is some(passed) {
     pass.beam_edge += passed + 1
   }

@@ -1,0 +1,53 @@
+// Draws a stroke that pauses would leave gaps in. A flight takes a run-up in the dark, and its aim
+// runs on past its last edge, so the beam is at speed at both ends.
+part of tracer
+
+// Draws a stroke in as many flights as it takes. Returns none if some edge has a gap even when it's
+// flown alone, as it may when the field's border leaves no room for a run-up.
+fn Tracer.fly(edit self, edges: [Edge]) -> Leg? fails FrameFull {
+  first = try @fly_some(edges)
+  var done = first.edge_count
+  while done < edges.size { done += (try @fly_some(edges[done..])).edge_count }
+  Leg { start: first.start, end: @samples.size, outcome: :flown }
+}
+
+data Flight { start: Size, edge_count: Size }
+
+// Draws some of the leading edges in one flight, with no gap.
+fn Tracer.fly_some(edit self, edges: [Edge]) -> Flight? fails FrameFull {
+  before = @mark()
+  var count = edges.size, cut = 1
+  loop {
+    course = @flight_course(edges[..count])
+    pass = @draw(edges[..count], course)
+    if pass.coverage.is_whole(edges[..count]) {
+      return Flight { start: pass.start, edge_count: count }
+    }
+
+    if count == 1 { return none }
+
+    // Run out where the aim was when the gap appeared, or else further and further before that.
+    @rewind(before)
+    fewest = if count > course.straight { course.straight } else { 1 }
+    count = max(min(pass.aim_edge + 1, count - cut), fewest)
+    cut *= 2
+  }
+}
+
+fn Tracer.flight_course(self, edges: [Edge]) -> Course {
+  straight = straight_count(edges, @tuning.tolerance / 4)
+
+  // At full speed, no sample might be wholly near a short edge.
+  gentle = max(@tuning.tolerance / 2, 2 * @min_speed) * fine_per_unit
+  Course {
+    spacing: min(@tuning.spacing * fine_per_unit, max(chord(edges[..straight]).length, gentle)),
+    run_up: run_up_length(@mirrors, @tuning.tolerance, @min_speed) * fine_per_unit,
+    straight,
+  }
+}
+
+// A distance in units that's ample for the beam to get up to `min_speed`, wherever travel leaves
+// it.
+pub fn run_up_length(pair: Mirrors, tolerance: Tolerance, min_speed: Speed) -> Int {
+  4 * min_speed * pair.response_time() + tolerance
+}
