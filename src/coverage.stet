@@ -1,7 +1,7 @@
 // Follows the light along some edges, to find out whether it leaves a gap. That's a corner with no
 // light within the tolerance, or a dark stretch that's longer than the tolerance.
 import ./field { Point, fine_per_unit }
-import ./mirrors { Sweep }
+import ./mirrors { Sweep, ticks_per_point }
 import ./nearness { Tolerance, is_near_point }
 import ./strokes { Edge, corner }
 
@@ -36,5 +36,11 @@ pub fn Coverage.add_darkness(edit self, sweep: Sweep, edges: [Edge]) {
 }
 
 fn passes_near(sweep: Sweep, point: Point, tolerance: Tolerance) -> Bool {
+  // Most samples are nowhere near the next corner.
+  (halfway, reach) = (sweep.path[ticks_per_point / 2], 2 * tolerance * fine_per_unit)
+  if max((halfway.x - point.spot().x).abs(), (halfway.y - point.spot().y).abs()) > reach {
+    return false
+  }
+
   sweep.path.any(spot => is_near_point(spot, point, tolerance))
 }

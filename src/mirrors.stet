@@ -2,6 +2,7 @@
 // so it lags behind a moving aim, and overshoots one that stops suddenly.
 must not panic
 
+import hint
 import json { Json }
 import ./field { Bounds, Fine, Point, Spot, fine_per_unit, max_fine, min_fine }
 
@@ -86,8 +87,11 @@ fn Mirror.tick(self, motion: Motion, aim: Fine) -> Motion {
 
   // A mirror has an end stop at each edge of the field. If it could overshoot the edge, the beam
   // could get around a forbidden area that ends there.
-  if position < min_fine { return Motion { position: min_fine } }
-  if position > max_fine { return Motion { position: max_fine } }
+  if position < min_fine or position > max_fine {
+    hint.cold_path()
+    return Motion { position: position.clamp(min_fine, max_fine) }
+  }
+
   Motion { position, velocity }
 }
 
