@@ -8,7 +8,7 @@ pub data Door { stroke: Int, entry: Int, point: Point }
 // branches. `is_spent` is set when a search finds that every stroke in that slice has been visited.
 type Node { door: Door, splits_x: Bool = true, is_spent: Bool = false }
 
-pub type Doors { nodes: List<Node>, is_visited: List<Bool> }
+pub type Doors { nodes: List<Node>, pub readonly is_visited: List<Bool> }
 
 type Nearest { door: Door? = none, jump: Int = Int.max_value() }
 
@@ -20,6 +20,11 @@ pub fn Doors.new(doors: [Door], stroke_count: Size) -> Doors {
 
 // Returns the nearest door, and closes all of its stroke's doors.
 pub fn Doors.visit_nearest(edit self, from: Point) -> Door? {
+  claim if result is some(door) {
+    (old @is_visited).get(door.stroke) == false
+      and @is_visited == (old @is_visited).with_item_at(door.stroke, true)
+  }
+
   var nearest = Nearest {}
   search(edit @nodes, @is_visited, from, 0, edit nearest)
   door = try nearest.door
@@ -59,6 +64,9 @@ fn search(
   least_jump: Int,
   edit nearest: Nearest,
 ) {
+  claim nearest.door == old nearest.door
+    or (nearest.door is some(door) and is_visited.get(door.stroke) == false)
+
   if least_jump >= nearest.jump or is_spent(nodes) { return }
   middle = nodes.size / 2
   root = nodes[middle]

@@ -20,6 +20,35 @@ pub Stroke is Json
 // `length` is in fine units.
 pub data Edge { from: Point, to: Point, color: Color, length: Int } where length > 0
 
+// What the artist drew, for claims. Line number `at` goes from that point to the next.
+pub spec fn Stroke.line_count(self) -> Int {
+  if @closed { @points.size } else { @points.size - 1 }
+}
+
+pub spec fn Stroke.point(self, at: Int) -> Point { @points.get(at) else @points[0] }
+pub spec fn Stroke.color(self, at: Int) -> Color { @colors[at.floor_mod(@colors.size)] }
+
+// Whether an edge is one of the stroke's lines, in either direction, and has its color.
+pub spec fn Stroke.has_edge_at(self, at: Int, edge: Edge) -> Bool {
+  (start, end) = (@point(at), @point(at + 1))
+  edge.color == @color(at)
+    and ((edge.from == start and edge.to == end) or (edge.from == end and edge.to == start))
+}
+
+// Whether these are all of the stroke's lines that have a length, and no others.
+pub spec fn Stroke.is_made_of(self, edges: [Edge]) -> Bool {
+  (every edge in edges {
+    any at in 0..@line_count() { @has_edge_at(at, edge) }
+  })
+    and every at in 0..@line_count() {
+      @point(at) == @point(at + 1) or any edge in edges { @has_edge_at(at, edge) }
+    }
+}
+
+pub spec fn is_chain(edges: [Edge]) -> Bool {
+  every at in 1..edges.size { edges[at].from == edges[at - 1].to }
+}
+
 // The indexes of the points where the beam may begin: either end, or anywhere on a loop.
 pub fn Stroke.entries(self) -> List<Int> {
   if @closed { List.filled_by(@points.size, entry => entry) } else { [0, @points.size - 1] }
@@ -32,15 +61,49 @@ pub fn Stroke.exit_from(self, entry: Int) -> Int {
 // The whole stroke, in the order that it's drawn from one of its entries. A repeated point takes
 // its turn at a color, but makes no edge.
 pub fn Stroke.edges_from(self, entry: Int) -> List<Edge> {
+  require 0 <= entry < @points.size, @closed or entry == 0 or entry == @points.size - 1
+  claim @is_made_of(result) and is_chain(result)
+  claim if result.first() is some(first) { first.from == @points[entry] }
+
   size = @points.size
   is_backward = not @closed and entry > 0
   var edges = List<Edge>()
   for step in 0..if @closed { size } else { size - 1 } {
+    invariant is_chain(edges) and (edges.is_empty() or edges[0].from == @points[entry])
+    invariant (edges.last()?.to else @points[entry])
+      == @points[
+        if is_backward {
+          entry - step
+        } else if entry + step < size {
+          entry + step
+        } else {
+          entry + step - size
+        }
+      ]
+    invariant every edge in edges {
+      any line in 0..@line_count() { @has_edge_at(line, edge) }
+    }
+
+    invariant every line in 0..@line_count() {
+      is_done = if is_backward {
+        line >= entry - step
+      } else {
+        entry <= line < entry + step or line < entry + step - size
+      }
+
+      if is_done {
+        @point(line) == @point(line + 1) or any edge in edges { @has_edge_at(line, edge) }
+      }
+    }
+
     at = if is_backward { entry - 1 - step } else { (entry + step) % size }
     (start, end) = (@points[at], @points[(at + 1) % size])
+    prove is_backward or at == if entry + step < size { entry + step } else { entry + step - size }
+    prove 0 <= at < @line_count() and start == @point(at) and end == @point(at + 1)
     if start == end { continue }
     color = @colors[at % @colors.size]
     edges.push(if is_backward { Edge(end, start, color) } else { Edge(start, end, color) })
+    prove @has_edge_at(at, edges[edges.size - 1])
   }
 
   edges

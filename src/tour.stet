@@ -9,11 +9,28 @@ const swap_reach = 24
 // `stroke` is an index into the strokes, and `entry` and `exit` are indexes into its points.
 pub data Visit { stroke: Int, entry: Int, exit: Int, from: Point, to: Point }
 
+// With as many visits as strokes, this means that each stroke has exactly one.
+pub spec fn are_distinct(visits: [Visit]) -> Bool {
+  every at in 0..visits.size {
+    0 <= visits[at].stroke < visits.size
+      and every other in 0..visits.size { other == at or visits[other].stroke != visits[at].stroke }
+  }
+}
+
 pub fn order(drawing: [Stroke]) -> List<Visit> {
+  claim result.size == drawing.size and are_distinct(result)
+  claim every stroke in 0..drawing.size {
+    any visit in result { visit.stroke == stroke }
+  }
+
   var visits = greedy_order(drawing)
 
   // Every change shortens the travel by a whole unit or more, so this ends.
-  while improve(edit visits, drawing) {}
+  while improve(edit visits, drawing) {
+    invariant visits.size == drawing.size and are_distinct(visits)
+  }
+
+  proof pigeonhole_in_range(visits, visit => visit.stroke, 0, drawing.size)
   visits
 }
 
@@ -33,6 +50,8 @@ fn Visit.travel(self, before: Point, after: Point) -> Int {
 }
 
 fn greedy_order(drawing: [Stroke]) -> List<Visit> {
+  claim result.size == drawing.size and are_distinct(result)
+
   var all_doors = List<Door>()
   for index, stroke in drawing {
     for entry in stroke.entries() {
@@ -42,6 +61,10 @@ fn greedy_order(drawing: [Stroke]) -> List<Visit> {
 
   var doors = Doors(all_doors, drawing.size), visits = List<Visit>()
   for at in 0..drawing.size {
+    invariant visits.size == at and doors.is_visited.size == drawing.size
+    invariant every visit in visits { doors.is_visited.get(visit.stroke) == true }
+    invariant visits.all_distinct(visit => visit.stroke)
+
     door = doors.visit_nearest(point_before(visits, at)) else panic("every stroke has a door")
     visits.push(Visit(drawing, door.stroke, door.entry))
   }
@@ -51,6 +74,8 @@ fn greedy_order(drawing: [Stroke]) -> List<Visit> {
 
 // Makes one pass of local changes, and returns whether there were any.
 fn improve(edit visits: [Visit], drawing: [Stroke]) -> Bool {
+  claim if are_distinct(old visits) { are_distinct(visits) }
+
   var is_shorter = false
   for first in 0..visits.size {
     if try_entries(edit visits, first, drawing) { is_shorter = true }
@@ -64,6 +89,8 @@ fn improve(edit visits: [Visit], drawing: [Stroke]) -> Bool {
 
 // Enters a stroke at whichever point suits its two neighbors best.
 fn try_entries(edit visits: [Visit], at: Int, drawing: [Stroke]) -> Bool {
+  claim if are_distinct(old visits) { are_distinct(visits) }
+
   (before, after) = (point_before(visits, at), point_after(visits, at))
   original = visits[at]
   for entry in drawing[original.stroke].entries() {
@@ -76,6 +103,8 @@ fn try_entries(edit visits: [Visit], at: Int, drawing: [Stroke]) -> Bool {
 
 // Swaps two strokes, and reverses all that's between them (2-opt). Only two jumps change.
 fn try_reversal(edit visits: [Visit], first: Int, last: Int) -> Bool {
+  claim if are_distinct(old visits) { are_distinct(visits) }
+
   (before, after) = (point_before(visits, first), point_after(visits, last))
   (start, end) = (visits[first].from, visits[last].to)
   if before.jump_to(end) + start.jump_to(after) >= before.jump_to(start) + end.jump_to(after) {
