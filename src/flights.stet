@@ -5,9 +5,28 @@ part of tracer
 // Draws a stroke in as many flights as it takes. Returns none if some edge has a gap even when it's
 // flown alone, as it may when the field's border leaves no room for a run-up.
 fn Tracer.fly(edit self, edges: [Edge]) -> Leg? fails FrameFull {
+  require not edges.is_empty()
+  claim @continues(old self)
+  claim if succeeds and result is some(leg) { @has_traced(old self, edges, leg) }
+
   first = try @fly_some(edges)
   var done = first.edge_count
-  while done < edges.size { done += (try @fly_some(edges[done..])).edge_count }
+  while done < edges.size {
+    invariant @adds_only(old self, edges) and @lights_corners(first.start, edges, done + 1)
+    invariant @has_traveled(
+      old self,
+      first.start,
+      edges[0].from,
+      run_up_length(@mirrors, @tuning.tolerance, @min_speed),
+    )
+
+    spec before = self
+    next = try @fly_some(edges[done..])
+    proof stays_lit(before, self, first.start, first.start, edges, edges)
+    proof stays_lit(self, self, next.start, first.start, edges[done..], edges)
+    done += next.edge_count
+  }
+
   Leg { start: first.start, end: @samples.size, outcome: :flown }
 }
 
@@ -15,11 +34,26 @@ data Flight { start: Size, edge_count: Size }
 
 // Draws some of the leading edges in one flight, with no gap.
 fn Tracer.fly_some(edit self, edges: [Edge]) -> Flight? fails FrameFull {
+  claim @continues(old self)
+  claim if succeeds and result is some(flight) {
+    @adds_only(old self, edges)
+      and @lights_corners(flight.start, edges, flight.edge_count + 1)
+      and @has_traveled(
+        old self,
+        flight.start,
+        edges[0].from,
+        run_up_length(@mirrors, @tuning.tolerance, @min_speed),
+      )
+  }
+
   before = @mark()
   var count = edges.size, cut = 1
   loop {
+    invariant @continues(old self) and @samples == old @samples
+
     course = @flight_course(edges[..count])
     pass = @draw(edges[..count], course)
+    proof stays_lit(self, self, pass.start, pass.start, edges[..count], edges)
     if pass.coverage.is_whole(edges[..count]) {
       return Flight { start: pass.start, edge_count: count }
     }
@@ -41,7 +75,7 @@ fn Tracer.flight_course(self, edges: [Edge]) -> Course {
   gentle = max(@tuning.tolerance / 2, 2 * @min_speed) * fine_per_unit
   Course {
     spacing: min(@tuning.spacing * fine_per_unit, max(chord(edges[..straight]).length, gentle)),
-    run_up: run_up_length(@mirrors, @tuning.tolerance, @min_speed) * fine_per_unit,
+    run_up: run_up_length(@mirrors, @tuning.tolerance, @min_speed),
     straight,
   }
 }

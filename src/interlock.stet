@@ -70,12 +70,14 @@ pub fn Projector.make_safe(self, plan: [Sample]) -> Frame? {
     @plays_safely(frame.samples) and beam_after(@mirrors, frame.samples) == parked
   }
 
-  // It only ever turns the light off.
+  // It only ever turns the light off, and never without a reason.
   claim if result is some(frame) { is_darkened(frame.samples, plan) }
+  claim if result is some(frame) { @darkens_only_hazards(frame.samples, plan) }
 
   var safe = List<Sample>(), beam = parked, forbidden_count = 0, stopped_count = 0
   for at, sample in plan {
     invariant beam == beam_after(@mirrors, plan[..at]) and beam == beam_after(@mirrors, safe)
+    invariant @darkens_only_hazards(safe, plan)
 
     sweep = @mirrors.sweep(beam, sample.aim)
     hazard = if sample.is_lit() { @hazard(sweep) } else { none }
@@ -95,10 +97,23 @@ pub spec fn is_darkened(safe: [Sample], plan: [Sample]) -> Bool {
   }
 }
 
+pub spec fn Projector.darkens_only_hazards(self, safe: [Sample], plan: [Sample]) -> Bool {
+  safe.size <= plan.size and every at in 0..safe.size {
+    sweep = @mirrors.sweep(beam_after(@mirrors, plan[..at]), plan[at].aim)
+    safe[at] == plan[at] or @may_trespass(sweep) or not keeps_moving(sweep, @min_speed)
+  }
+}
+
+// This is the code's own test, on the upright box around the beam's path.
+pub spec fn Projector.may_trespass(self, sweep: Sweep) -> Bool {
+  any area in @forbidden { not area.is_clear_of(sweep.bounds()) }
+}
+
 type Hazard = forbidden | stopped
 
 fn Projector.hazard(self, sweep: Sweep) -> Hazard? {
   claim if result is none { @is_harmless(sweep) }
+  claim result is none or @may_trespass(sweep) or not keeps_moving(sweep, @min_speed)
 
   bounds = sweep.bounds()
   if not @forbidden.all(area => area.is_clear_of(bounds)) { return :forbidden }

@@ -37,7 +37,7 @@ pub data Response { hertz: Hertz, damping_percent: DampingPercent }
 pub Response is Json
 
 // `response_time` is about how many points it takes to get up to a new speed.
-pub type Mirror { radians_per_tick: Gain, stiffness: Gain, drag: Gain, response_time: Int }
+pub type Mirror { radians_per_tick: Gain, stiffness: Gain, drag: Gain, response_time: u16 }
 pub data Mirrors { x: Mirror, y: Mirror }
 
 pub data Motion { position: Fine = 0, velocity: Velocity = 0 }
@@ -66,10 +66,12 @@ pub fn Mirror.new(response: Response, points_per_second: Hertz) -> Mirror {
 }
 
 // With damping d, a mirror lags by 2d radians of its swing, and its ringing fades in 1/d.
-fn response_time(response: Response, points_per_second: Hertz) -> Int {
+fn response_time(response: Response, points_per_second: Hertz) -> u16 {
+  require response.can_run_at(points_per_second)
+
   percent = response.damping_percent
   hundredths = 2 * percent + 10_000 / percent
-  (hundredths * points_per_second * gain_of_one).ceil_div(100 * tau_as_gain * response.hertz)
+  u16((hundredths * points_per_second * gain_of_one).ceil_div(100 * tau_as_gain * response.hertz))
 }
 
 pub fn Mirrors.response_time(self) -> Int { max(@x.response_time, @y.response_time) }

@@ -1,5 +1,8 @@
 // Fits a drawing into a frame: chooses its strokes, orders and traces them, and hands the result to
 // the interlock.
+part lemmas/planner
+
+import ./fidelity { Showing, is_dark_between }
 import ./interlock { Frame, Projector, beam_after }
 import ./mirrors { parked }
 import ./samples { Sample, dark }
@@ -33,10 +36,25 @@ pub fn Planner.plan(self, drawing: [Stroke]) -> Plan {
     every dropped in result.dropped { drawing[dropped].importance <= drawing[kept].importance }
   }
 
+  // Each kept stroke is drawn in its own leg. Nothing else is lit, so travel and dropped strokes
+  // aren't.
+  claim result.legs.size == result.kept.size and every at in 0..result.kept.size {
+    @showing(result.frame.samples).draws(drawing[result.kept[at]], result.legs[at])
+  }
+
+  claim is_dark_between(result.frame.samples, result.legs)
+
   ranking = rank(drawing)
-  Tracing { samples: traced, legs } = @trace_most(ranking.map(index => drawing[index]))
+  ranked = ranking.map(index => drawing[index])
+  Tracing { samples: traced, legs } = @trace_most(ranked)
   padding = List.filled(@frame_size - traced.size, Sample { aim: field.center, color: dark })
+  spec padded = traced + padding
   frame = @projector.make_safe(traced + padding) else panic("a traced frame parks the mirrors")
+  proof darkness_changes_nothing(self, traced, padded, legs, ranked)
+  prove every at in 0..legs.size { @showing(frame.samples).draws(ranked[at], legs[at]) } by {
+    interlock_spares_leg(self, padded, frame.samples, ranked[at], legs[at])
+  }
+
   Plan {
     frame,
     kept: ranking[..legs.size],
@@ -44,6 +62,10 @@ pub fn Planner.plan(self, drawing: [Stroke]) -> Plan {
     dropped: ranking[legs.size..],
     needed: traced.size,
   }
+}
+
+pub spec fn Planner.showing(self, played: [Sample]) -> Showing {
+  Showing { projector: @projector, tolerance: @tuning.tolerance, played }
 }
 
 // The strokes' indexes, with the most important first. Of two equals, the earlier one comes first.
@@ -62,9 +84,13 @@ fn rank(drawing: [Stroke]) -> List<Int> {
 // Traces as many of the leading strokes as fit, such that one more wouldn't.
 // Each try is ordered afresh, since losing a stroke changes the best way around the others.
 fn Planner.trace_most(self, ranked: [Stroke]) -> Tracing {
+  claim @is_drawn(result.samples, result.legs, ranked)
+
   var fitting = 0, traced = Tracing {}, too_many = ranked.size + 1
   var count = min(ranked.size, first_try)
   while count > fitting {
+    invariant @is_drawn(traced.samples, traced.legs, ranked)
+
     if @try_tracing(ranked[..count]) is some(more) {
       (fitting, traced) = (count, more)
     } else {
@@ -83,13 +109,35 @@ fn Planner.trace_most(self, ranked: [Stroke]) -> Tracing {
 }
 
 fn Planner.try_tracing(self, drawing: [Stroke]) -> Tracing? {
-  var pen = Tracer(@projector.mirrors, @tuning, @projector.min_speed, @frame_size)
-  var legs = List.filled(drawing.size, Leg {})
-  for visit in tour.order(drawing) {
-    edges = drawing[visit.stroke].edges_from(visit.entry)
-    legs[visit.stroke] = pen.trace(edges) catch FrameFull(_) { return none }
+  claim if result is some(traced) {
+    traced.legs.size == drawing.size and @is_drawn(traced.samples, traced.legs, drawing)
   }
 
+  var pen = Tracer(@projector.mirrors, @tuning, @projector.min_speed, @frame_size)
+  var legs = List.filled(drawing.size, Leg {})
+  visits = tour.order(drawing)
+  for at, visit in visits {
+    invariant @owns(pen) and legs.size == drawing.size and is_dark_between(pen.samples, legs)
+    invariant every later in at..visits.size { legs[visits[later].stroke] == Leg {} }
+    invariant every done in visits[..at] {
+      @showing(pen.samples).draws(drawing[done.stroke], legs[done.stroke])
+    }
+
+    spec before = pen
+    edges = drawing[visit.stroke].edges_from(visit.entry)
+    leg = pen.trace(edges) catch FrameFull(_) { return none }
+    proof traced_leg_draws(self, before, pen, drawing[visit.stroke], visit.entry, edges, leg)
+    prove every done in visits[..at] {
+      @showing(pen.samples).draws(drawing[done.stroke], legs[done.stroke])
+    } by {
+      stays_drawn(self, before.samples, pen.samples, drawing[done.stroke], legs[done.stroke])
+    }
+
+    legs[visit.stroke] = leg
+  }
+
+  spec drawn = pen.samples
   traced = pen.finish() catch FrameFull(_) { return none }
+  proof darkness_changes_nothing(self, drawn, traced, legs, drawing)
   Tracing { samples: traced, legs }
 }

@@ -1,6 +1,6 @@
 // The artist's outlines, and the straight edges that they're made of.
 import json { Json }
-import ./field { Point, Spot, fine_per_unit, max_fine, min_fine }
+import ./field { Coordinate, Point, Spot, fine_per_unit, max_fine, min_fine }
 import ./samples { Color }
 
 pub type Outline = List<Point> where it.size >= 2, "must have 2 points or more"
@@ -18,7 +18,11 @@ pub data Stroke {
 pub Stroke is Json
 
 // `length` is in fine units.
-pub data Edge { from: Point, to: Point, color: Color, length: Int } where length > 0
+pub data Edge { from: Point, to: Point, color: Color, length: Int }
+  where length > 0 and spans(length, from, to)
+
+// Whether a length is at least each mirror's move from one point to another.
+fn spans(length: Int, from: Point, to: Point) -> Bool { length >= from.jump_to(to) * fine_per_unit }
 
 // What the artist drew, for claims. Line number `at` goes from that point to the next.
 pub spec fn Stroke.line_count(self) -> Int {
@@ -130,14 +134,29 @@ pub fn Edge.point_at(self, distance: Int) -> Point {
   @from.toward(@to, distance, @length)
 }
 
-fn point_past(from: Point, to: Point, length: Int, distance: Int) -> Point {
-  var room = distance
-  for (start, end) in [(from.x, to.x), (from.y, to.y)] {
-    border = (if end > start { max_fine } else { min_fine }) / fine_per_unit
-    if end != start { room = min(room, (border - end) * length / (end - start)) }
-  }
+fn point_past(from: Point, to: Point, length: Int, distance: Size) -> Point {
+  require length > 0, spans(length, from, to)
+  claim result.jump_to(to) * fine_per_unit <= distance
 
-  Point(to.x + (to.x - from.x) * room / length, to.y + (to.y - from.y) * room / length)
+  room = limit_to_field(from.x, to.x, length, limit_to_field(from.y, to.y, length, distance))
+  Point(to.x + share_of(to.x - from.x, length, room), to.y + share_of(to.y - from.y, length, room))
+}
+
+// How much of a distance past a line's end keeps one of its coordinates in the field.
+fn limit_to_field(from: Coordinate, to: Coordinate, length: Int, distance: Size) -> Size {
+  if to == from { return distance }
+  border = (if to > from { max_fine } else { min_fine }) / fine_per_unit
+  min(distance, (border - to) * length / (to - from))
+}
+
+// How far a coordinate moves in some distance, if it moves by `change` in the whole length.
+fn share_of(change: Int, length: Int, distance: Size) -> Int {
+  require length > 0, -length <= change * fine_per_unit <= length
+  claim result.abs() * fine_per_unit <= distance
+
+  prove change.abs() * fine_per_unit * distance <= length * distance
+  prove (change * distance / length).abs() * length <= change.abs() * distance
+  change * distance / length
 }
 
 // How many units a spot is past the edge's start, in the edge's direction.

@@ -1,12 +1,13 @@
 // Turns strokes into samples. It runs the mirrors as it goes, so each pause lasts as long as they
 // need, and each color changes when the beam gets there.
-part flights
+part flights, lemmas/tracer
 
 import ./coverage { Coverage }
 import ./field { Bounds, Point, fine_per_unit }
-import ./interlock { Speed, stops }
+import ./flashes { Flash, comes_to, has_arrived, later_samples_change_nothing, light_of, stays_on }
+import ./interlock { Speed, beam_after, keeps_moving, stops }
 import ./mirrors { Beam, Mirrors, Sweep, parked, ticks_per_point }
-import ./nearness { Tolerance, is_near_line, is_on }
+import ./nearness { Tolerance, is_near_line }
 import ./samples { Color, Sample, dark }
 import ./strokes { Edge, chord, straight_count }
 import ./tuning { Tuning }
@@ -31,9 +32,9 @@ pub type Outcome =
 // The samples in `start..end` draw one stroke. The travel to it is over by then.
 pub data Leg { start: Size = 0, end: Size = 0, outcome: Outcome = :paused }
 
-// How to aim along some edges. The first `straight` of them are taken as one line. Distances are in
-// fine units, and only a flight has a run-up.
-data Course { spacing: Int, run_up: Int = 0, straight: Size = 1 }
+// How to aim along some edges. The first `straight` of them are taken as one line. The spacing is
+// in fine units. Only a flight has a run-up.
+data Course { spacing: Int, run_up: Size = 0, straight: Size = 1 }
 
 // One pass along some edges, from the sample `start` on. The beam's edge may be several behind the
 // aim's. During a run-up, `approaching` is the line that the beam hasn't reached yet.
@@ -49,13 +50,40 @@ data Pass {
 type Mark { size: Size, aim: Point, beam: Beam }
 
 pub type Tracer {
-  mirrors: Mirrors,
-  tuning: Tuning,
-  min_speed: Speed,
+  pub readonly mirrors: Mirrors,
+  pub readonly tuning: Tuning,
+  pub readonly min_speed: Speed,
   pub readonly capacity: Size,
-  samples: List<Sample> = [],
+  pub readonly samples: List<Sample> = [],
   aim: Point = field.center,
   beam: Beam = parked,
+}
+  claim @beam == beam_after(@mirrors, @samples)
+
+pub spec fn Tracer.light(self) -> [Flash] { light_of(@mirrors, @samples) }
+
+// Whether this is an earlier tracer with samples added.
+pub spec fn Tracer.continues(self, before: Tracer) -> Bool {
+  @mirrors == before.mirrors
+    and @tuning == before.tuning
+    and @min_speed == before.min_speed
+    and before.samples.is_prefix_of(@samples)
+    and before.light().is_prefix_of(@light())
+}
+
+// Whether the added samples are dark travel to some edges, and then a leg that draws them.
+pub spec fn Tracer.has_traced(self, before: Tracer, edges: [Edge], leg: Leg) -> Bool {
+  if edges.size == 0 { return self == before and leg == Leg {} }
+  run_up = if leg.outcome is :flown {
+    run_up_length(@mirrors, @tuning.tolerance, @min_speed)
+  } else {
+    0
+  }
+
+  @adds_only(before, edges)
+    and leg.end == @samples.size
+    and @has_traveled(before, leg.start, edges[0].from, run_up)
+    and (leg.outcome is :broken or @lights_corners(leg.start, edges, edges.size + 1))
 }
 
 pub fn Tracer.new(pair: Mirrors, tuned: Tuning, min_speed: Speed, capacity: Size) -> Tracer {
@@ -65,6 +93,8 @@ pub fn Tracer.new(pair: Mirrors, tuned: Tuning, min_speed: Speed, capacity: Size
 // Travels to a stroke in the dark, and draws it. Sluggish mirrors creep into a pause, and the
 // interlock darkens a beam that creeps. If that would leave a gap, the stroke is flown instead.
 pub fn Tracer.trace(edit self, edges: [Edge]) -> Leg fails FrameFull {
+  claim if succeeds { @has_traced(old self, edges, result) }
+
   if edges.is_empty() { return Leg {} }
   before = @mark()
   paused = @trace_with_pauses(edges)
@@ -83,6 +113,9 @@ pub fn Tracer.trace(edit self, edges: [Edge]) -> Leg fails FrameFull {
 }
 
 fn Tracer.trace_with_pauses(edit self, edges: [Edge]) -> Leg fails FrameFull {
+  claim @continues(old self)
+  claim if succeeds { @has_traced(old self, edges, result) }
+
   spacing = min(@tuning.spacing * fine_per_unit, edges.sum(edge => edge.length) / min_stroke_points)
   pass = @draw(edges, Course { spacing })
   outcome = if pass.coverage.is_whole(edges) { Outcome.paused } else { :broken }
@@ -92,6 +125,9 @@ fn Tracer.trace_with_pauses(edit self, edges: [Edge]) -> Leg fails FrameFull {
 fn Tracer.mark(self) -> Mark { Mark { size: @samples.size, aim: @aim, beam: @beam } }
 
 fn Tracer.rewind(edit self, mark: Mark) {
+  proved require mark.size <= @samples.size
+    and mark.beam == beam_after(@mirrors, @samples[..mark.size])
+
   @samples.truncate(mark.size)
   @aim = mark.aim
   @beam = mark.beam
@@ -106,14 +142,14 @@ pub fn Tracer.finish(take self) -> List<Sample> fails FrameFull {
   take @samples
 }
 
-spec fn adds_only_darkness(before: [Sample], after: [Sample]) -> Bool {
+pub spec fn adds_only_darkness(before: [Sample], after: [Sample]) -> Bool {
   after.size >= before.size and every at in 0..after.size {
     if at < before.size { after[at] == before[at] } else { after[at].color == dark }
   }
 }
 
 fn Tracer.travel_to(edit self, end: Point) fails FrameFull {
-  claim adds_only_darkness(old @samples, @samples)
+  claim adds_only_darkness(old @samples, @samples) and @adds_only(old self, [])
 
   // Travel isn't over until the beam itself has arrived, and not just its aim.
   claim if succeeds {
@@ -123,14 +159,22 @@ fn Tracer.travel_to(edit self, end: Point) fails FrameFull {
 
   start = @aim
   steps = start.jump_to(end).ceil_div(@tuning.spacing * travel_speedup)
-  for step in 1..=steps { @move_in_dark(start.toward(end, step, steps)) }
+  for step in 1..=steps {
+    invariant adds_only_darkness(old @samples, @samples) and @adds_only(old self, [])
+
+    @move_in_dark(start.toward(end, step, steps))
+  }
 
   margin = @tuning.tolerance * fine_per_unit / 4
-  while not @mirrors.have_settled(@beam, end, margin) { @move_in_dark(end) }
+  while not @mirrors.have_settled(@beam, end, margin) {
+    invariant adds_only_darkness(old @samples, @samples) and @adds_only(old self, [])
+
+    @move_in_dark(end)
+  }
 }
 
 fn Tracer.move_in_dark(edit self, aim: Point) fails FrameFull {
-  @emit(aim, dark, @mirrors.sweep(@beam, aim).end)
+  @emit(aim, dark, @mirrors.sweep(@beam, aim))
 }
 
 // Travels to some edges, and makes one pass along them. A flight gives up at its first gap.
@@ -138,7 +182,15 @@ fn Tracer.move_in_dark(edit self, aim: Point) fails FrameFull {
 // Points are evenly spaced along all of the edges, so a curve of many short ones costs no more than
 // its length. The spacing only starts again after a pause.
 fn Tracer.draw(edit self, edges: [Edge], course: Course) -> Pass fails FrameFull {
-  Course { spacing, run_up, straight } = course
+  claim @continues(old self)
+  claim if succeeds {
+    @adds_only(old self, edges)
+      and @lights_corners(result.start, edges, result.coverage.corners)
+      and @has_traveled(old self, result.start, edges[0].from, course.run_up)
+  }
+
+  Course { spacing, straight, .. } = course
+  run_up = course.run_up * fine_per_unit
   first = chord(edges[..straight])
   @travel_to(first.point_at(-run_up))
 
@@ -149,10 +201,15 @@ fn Tracer.draw(edit self, edges: [Edge], course: Course) -> Pass fails FrameFull
     approaching: if is_flight { first } else { none },
   }
 
+  spec arrived = self
   var distance = spacing - run_up
   for at in straight - 1..edges.size {
+    invariant @is_in_pass(arrived, edges, pass)
+
     edge = if at < straight { first } else { edges[at] }
     while at >= straight and not @can_turn_onto(edge) {
+      invariant @is_in_pass(arrived, edges, pass)
+
       @move_in_light(edge.from, edges, edit pass)
       distance = spacing
     }
@@ -160,6 +217,8 @@ fn Tracer.draw(edit self, edges: [Edge], course: Course) -> Pass fails FrameFull
     if is_flight and pass.coverage.has_gap { return pass }
     pass.aim_edge = at
     while distance < edge.length {
+      invariant @is_in_pass(arrived, edges, pass)
+
       @move_in_light(edge.point_at(distance), edges, edit pass)
       distance += spacing
     }
@@ -171,6 +230,8 @@ fn Tracer.draw(edit self, edges: [Edge], course: Course) -> Pass fails FrameFull
   last = if straight == edges.size { first } else { edges[edges.size - 1] }
   near_end = last.length / fine_per_unit - @tuning.tolerance / 4
   loop {
+    invariant @is_in_pass(arrived, edges, pass)
+
     aim = if is_flight { last.point_at(last.length + distance) } else { last.to }
     is_running_out = is_flight and aim != @aim
     @move_in_light(aim, edges, edit pass)
@@ -190,9 +251,15 @@ fn Tracer.can_turn_onto(self, edge: Edge) -> Bool {
 // The sample takes the color of the edge that the beam is on halfway through it, which shifts each
 // change of color by the lag at that place.
 fn Tracer.move_in_light(edit self, aim: Point, edges: [Edge], edit pass: Pass) fails FrameFull {
+  proved require pass.coverage.tolerance == @tuning.tolerance and pass.start <= @samples.size
+  proved require @lights_corners(pass.start, edges, pass.coverage.corners)
+  claim @adds_only(old self, edges) and @lights_corners(pass.start, edges, pass.coverage.corners)
+  claim pass.coverage.tolerance == @tuning.tolerance and pass.start == old pass.start
+
   sweep = @mirrors.sweep(@beam, aim)
   if pass.approaching is some(line) and line.progress(sweep.end.spot()) < -@tuning.tolerance / 4 {
-    @emit(aim, dark, sweep.end)
+    @emit(aim, dark, sweep)
+    proof stays_lit(old self, self, pass.start, pass.start, edges, edges)
     return
   }
 
@@ -206,10 +273,16 @@ fn Tracer.move_in_light(edit self, aim: Point, edges: [Edge], edit pass: Pass) f
   // The spacing should keep the beam this near, but the worst mirrors stray at any spacing.
   edge = edges[pass.beam_edge]
   is_on_edge = keeps_to(sweep, edge, @tuning.tolerance)
-  @emit(aim, if is_on_edge { edge.color } else { dark }, sweep.end)
+  @emit(aim, if is_on_edge { edge.color } else { dark }, sweep)
+  proof stays_lit(old self, self, pass.start, pass.start, edges, edges)
 
   // The interlock will darken a sample that stops.
   if is_on_edge and not stops(sweep, @min_speed) {
+    prove @light()[@samples.size - 1] == Flash { sweep, color: edge.color }
+    prove every point: Point {
+      if comes_to(sweep, point, @tuning.tolerance) { @lights(pass.start, edges, point) }
+    }
+
     pass.coverage.add_light(sweep, edges, pass.beam_edge)
   } else {
     pass.coverage.add_darkness(sweep, edges)
@@ -217,9 +290,7 @@ fn Tracer.move_in_light(edit self, aim: Point, edges: [Edge], edit pass: Pass) f
 }
 
 fn keeps_to(sweep: Sweep, edge: Edge, tolerance: Tolerance) -> Bool {
-  claim if result {
-    every spot in sweep.path { is_on(spot, edge.from, edge.to, tolerance) }
-  }
+  claim if result { stays_on(sweep, edge.from, edge.to, tolerance) }
 
   // The first test is quicker, and is nearly always enough.
   is_near_line(sweep.bounds(), edge.from, edge.to, tolerance)
@@ -228,10 +299,13 @@ fn keeps_to(sweep: Sweep, edge: Edge, tolerance: Tolerance) -> Bool {
     )
 }
 
-// Adds a sample, which leaves the mirrors at `beam`.
-fn Tracer.emit(edit self, aim: Point, color: Color, beam: Beam) fails FrameFull {
+fn Tracer.emit(edit self, aim: Point, color: Color, sweep: Sweep) fails FrameFull {
+  proved require sweep == @mirrors.sweep(@beam, aim)
+  claim @continues(old self)
+  claim if succeeds { @light() == (old self).light() + [Flash { sweep, color }] }
+
   if @samples.size >= @capacity { fail FrameFull {} }
   @samples.push(Sample { aim, color })
   @aim = aim
-  @beam = beam
+  @beam = sweep.end
 }

@@ -85,3 +85,18 @@ proof fn foot_is_near(x: Int, y: Int, across: Int, up: Int, distance: Int) {
 
   prove if aside * aside <= limit { aside * aside * squared_length <= limit * squared_length }
 }
+
+pub proof fn either_end_may_be_first(from: Point, to: Point, distance: Int) {
+  claim every spot: Spot {
+    if is_on(spot, from, to, distance) { is_on(spot, to, from, distance) }
+  }
+
+  prove every spot: Spot {
+    every share: Share {
+      rest = Share { part: share.whole - share.part, whole: share.whole }
+      if is_at_share(spot, from, to, share, distance) {
+        is_at_share(spot, to, from, rest, distance)
+      }
+    }
+  }
+}

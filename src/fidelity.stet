@@ -1,0 +1,85 @@
+// What it means for a frame to draw some strokes, each in its own leg. These are the words of the
+// planner's claims. They look only at the artist's points and at where the beam really goes.
+import ./field { Point }
+import ./flashes { Flash, comes_to, has_arrived, light_of, stays_on }
+import ./interlock { Projector, beam_after, keeps_moving }
+import ./nearness { Tolerance }
+import ./samples { Sample, dark }
+import ./strokes { Stroke }
+import ./tracer { Leg, run_up_length }
+
+// No two legs share a sample, and all that's between them is dark.
+pub spec fn is_dark_between(played: [Sample], legs: [Leg]) -> Bool {
+  (every leg in legs { leg.start <= leg.end <= played.size })
+    and (every one in 0..legs.size {
+      every other in 0..one {
+        legs[one].end <= legs[other].start or legs[other].end <= legs[one].start
+      }
+    })
+    and every at in 0..played.size {
+      played[at].color == dark or any leg in legs { leg.start <= at < leg.end }
+    }
+}
+
+// Some samples, as a projector plays them.
+pub spec data Showing { projector: Projector, tolerance: Tolerance, played: List<Sample> }
+
+pub spec fn Showing.light(self) -> [Flash] { light_of(@projector.mirrors, @played) }
+
+pub spec fn Showing.draws(self, stroke: Stroke, leg: Leg) -> Bool {
+  opaque
+  leg.start <= leg.end <= @played.size
+    and (leg.start == leg.end or @begins_at(stroke, leg))
+    and @lights_only(stroke, leg)
+    and (leg.outcome is :broken or @lights_every_corner(stroke, leg))
+}
+
+// None of the travel to a stroke is in its leg. The beam is already at an entry, or its run-up.
+pub spec fn Showing.begins_at(self, stroke: Stroke, leg: Leg) -> Bool {
+  beam = beam_after(@projector.mirrors, @played[..min(leg.start, @played.size)])
+  run_up = run_up_length(@projector.mirrors, @tolerance, @projector.min_speed)
+  any entry in 0..stroke.points.size {
+    (stroke.closed or entry == 0 or entry == stroke.points.size - 1)
+      and has_arrived(
+        beam,
+        stroke.points[entry],
+        @tolerance,
+        if leg.outcome is :flown { run_up } else { 0 },
+      )
+  }
+}
+
+pub spec fn Showing.lights_only(self, stroke: Stroke, leg: Leg) -> Bool {
+  every at in 0..@played.size {
+    if leg.start <= at < leg.end and @light()[at].color != dark {
+      is_part_of(@light()[at], stroke, @tolerance)
+    }
+  }
+}
+
+// The beam stays within the tolerance of one of the stroke's lines, and has that line's color.
+pub spec fn is_part_of(flash: Flash, stroke: Stroke, tolerance: Int) -> Bool {
+  any line in 0..stroke.line_count() {
+    flash.color == stroke.color(line)
+      and stays_on(flash.sweep, stroke.point(line), stroke.point(line + 1), tolerance)
+  }
+}
+
+pub spec fn Showing.lights_every_corner(self, stroke: Stroke, leg: Leg) -> Bool {
+  every line in 0..stroke.line_count() {
+    (from, to) = (stroke.point(line), stroke.point(line + 1))
+    from == to or (@lights(from, stroke, leg) and @lights(to, stroke, leg))
+  }
+}
+
+// A forbidden area excuses a dark corner, but a beam that's too slow doesn't.
+pub spec fn Showing.lights(self, corner: Point, stroke: Stroke, leg: Leg) -> Bool {
+  opaque
+  any at in 0..@played.size {
+    flash = @light()[at]
+    leg.start <= at < leg.end
+      and comes_to(flash.sweep, corner, @tolerance)
+      and keeps_moving(flash.sweep, @projector.min_speed)
+      and (is_part_of(flash, stroke, @tolerance) or @projector.may_trespass(flash.sweep))
+  }
+}

@@ -1,0 +1,45 @@
+// Words for claims about what some samples draw. None of this runs.
+import ./field { Point, fine_per_unit }
+import ./interlock { beam_after }
+import ./mirrors { Beam, Mirrors, Sweep }
+import ./nearness { is_at, is_on }
+import ./samples { Color, Sample }
+
+// Where the beam really goes during one sample, and its color.
+pub spec data Flash { sweep: Sweep, color: Color }
+
+// What these samples do when they're played from the parked position.
+pub spec fn light_of(pair: Mirrors, played: [Sample]) -> [Flash] {
+  claim result.size == played.size
+
+  last = played.last() else return []
+  before = played[..played.size - 1]
+  light_of(pair, before)
+    + [Flash { sweep: pair.sweep(beam_after(pair, before), last.aim), color: last.color }]
+}
+
+pub spec fn stays_on(sweep: Sweep, from: Point, to: Point, tolerance: Int) -> Bool {
+  opaque
+  every spot in sweep.path { is_on(spot, from, to, tolerance) }
+}
+
+pub spec fn comes_to(sweep: Sweep, point: Point, tolerance: Int) -> Bool {
+  opaque
+  any spot in sweep.path { is_at(spot, point, tolerance) }
+}
+
+// Whether each mirror is within a quarter of the tolerance of a point, but for a run-up.
+pub spec fn has_arrived(beam: Beam, point: Point, tolerance: Int, run_up: Int) -> Bool {
+  limit = (tolerance + 4 * run_up) * fine_per_unit
+  4 * (beam.x.position - point.x * fine_per_unit).abs() <= limit
+    and 4 * (beam.y.position - point.y * fine_per_unit).abs() <= limit
+}
+
+pub proof fn later_samples_change_nothing(pair: Mirrors, start: [Sample], whole: [Sample]) {
+  require start.is_prefix_of(whole)
+  claim light_of(pair, start).is_prefix_of(light_of(pair, whole))
+
+  if start.size < whole.size {
+    later_samples_change_nothing(pair, start, whole[..whole.size - 1])
+  }
+}

@@ -1,0 +1,64 @@
+// What the tracer's steps promise each other.
+part of tracer
+
+// Whether this tracer has only added samples to an earlier one, and lit only these edges.
+spec fn Tracer.adds_only(self, before: Tracer, edges: [Edge]) -> Bool {
+  @continues(before) and every at in before.samples.size..@samples.size {
+    @light()[at].color == dark or is_on_some(@light()[at], edges, @tuning.tolerance)
+  }
+}
+
+pub spec fn is_on_some(flash: Flash, edges: [Edge], tolerance: Int) -> Bool {
+  any edge in edges {
+    flash.color == edge.color and stays_on(flash.sweep, edge.from, edge.to, tolerance)
+  }
+}
+
+// Whether the samples before `start` are dark, and bring the beam to a point or its run-up.
+spec fn Tracer.has_traveled(self, before: Tracer, start: Int, point: Point, run_up: Int) -> Bool {
+  before.samples.size <= start <= @samples.size
+    and has_arrived(beam_after(@mirrors, @samples[..start]), point, @tuning.tolerance, run_up)
+    and every at in before.samples.size..start { @samples[at].color == dark }
+}
+
+// Whether the samples from `start` on light the first `count` of the edges' corners.
+spec fn Tracer.lights_corners(self, start: Int, edges: [Edge], count: Int) -> Bool {
+  edges.size > 0
+    and count <= edges.size + 1
+    and (count <= 0 or @lights(start, edges, edges[0].from))
+    and every at in 0..count - 1 { @lights(start, edges, edges[at].to) }
+}
+
+pub spec fn Tracer.lights(self, start: Int, edges: [Edge], point: Point) -> Bool {
+  opaque
+  any at in 0..@samples.size {
+    flash = @light()[at]
+    at >= start
+      and comes_to(flash.sweep, point, @tuning.tolerance)
+      and keeps_moving(flash.sweep, @min_speed)
+      and is_on_some(flash, edges, @tuning.tolerance)
+  }
+}
+
+// Whether a pass that began at the tracer `before` has an honest count of its corners.
+spec fn Tracer.is_in_pass(self, before: Tracer, edges: [Edge], pass: Pass) -> Bool {
+  @adds_only(before, edges)
+    and pass.start == before.samples.size
+    and pass.coverage.tolerance == @tuning.tolerance
+    and @lights_corners(pass.start, edges, pass.coverage.corners)
+}
+
+// A point that's lit stays lit when there are more samples, and more edges.
+proof fn stays_lit(
+  before: Tracer,
+  after: Tracer,
+  start: Int,
+  earlier: Int,
+  few: [Edge],
+  all: [Edge],
+) {
+  require after.continues(before), earlier <= start, every edge in few { all.has(edge) }
+  claim every point: Point {
+    if before.lights(start, few, point) { after.lights(earlier, all, point) }
+  }
+}
