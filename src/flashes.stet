@@ -1,7 +1,7 @@
 // Words for claims about what some samples draw. None of this runs.
 import ./field { Point, fine_per_unit }
 import ./interlock { beam_after }
-import ./mirrors { Beam, Mirrors, Sweep }
+import ./mirrors { Beam, Mirrors, Sweep, parked }
 import ./nearness { is_at, is_on }
 import ./samples { Color, Sample }
 
@@ -41,5 +41,16 @@ pub proof fn later_samples_change_nothing(pair: Mirrors, start: [Sample], whole:
 
   if start.size < whole.size {
     later_samples_change_nothing(pair, start, whole[..whole.size - 1])
+  }
+}
+
+// A frame draws the same thing after any frames that park the mirrors.
+pub proof fn frames_join_faithfully(pair: Mirrors, first: [Sample], second: [Sample]) {
+  require beam_after(pair, first) == parked
+  claim light_of(pair, first + second) == light_of(pair, first) + light_of(pair, second)
+  claim beam_after(pair, first + second) == beam_after(pair, second)
+
+  if second.size > 0 {
+    frames_join_faithfully(pair, first, second[..second.size - 1])
   }
 }

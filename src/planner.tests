@@ -222,3 +222,27 @@ test "a finely divided circle is lit whole on sluggish mirrors" {
   circle = Stroke { colors: [red], closed: true, points }
   expect expect_faithful(planner(4000, matched_mirrors(400, 150), 64), [circle]).kept == [0]
 }
+
+test "a stroke with gaps is still traced from end to end" {
+  // It's on the border, so it can't be flown.
+  zigzag = polyline(List.filled_by(150, at => Point(32_767 - 1000 * (at % 2), 200 * at)))
+  pair = matched_mirrors(400, 150)
+  plan = planner(30_000, pair, 64).plan([zigzag])
+  expect plan.legs.map(leg => leg.outcome) == [:broken]
+
+  // These mirrors creep for the last 130 units or so before a pause.
+  expect unlit_place(play(pair, plan.frame.samples), [zigzag], 150) == none
+}
+
+test "a flight keeps out of a forbidden area, and lights all of the rest" {
+  pair = matched_mirrors(400, 150)
+  var guarded = planner(3000, pair, 64)
+  guarded.projector.forbidden.push(:circle(Circle { center: field.center, radius: 1000 }))
+  plan = guarded.plan([polyline([Point(5000, 0), field.center, Point(0, 5000)])])
+  expect plan.legs.map(leg => leg.outcome) == [:flown]
+
+  light = play(pair, plan.frame.samples)
+  expect light.all(glow => glow.x * glow.x + glow.y * glow.y > 1_000_000.0)
+  outside = [polyline([Point(5000, 0), Point(1100, 0)]), polyline([Point(0, 1100), Point(0, 5000)])]
+  expect unlit_place(light, outside, 64) == none
+}

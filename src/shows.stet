@@ -36,7 +36,7 @@ pub fn parse(source: [u8]) -> Show { json.decode_strict<Show>(source) }
 
 pub fn Show.planner(self) -> Planner {
   claim result.projector.forbidden == @forbidden and result.projector.min_speed == @min_speed
-  claim result.frame_size == @points_per_frame
+  claim result.frame_size == @points_per_frame and result.tuning.tolerance == @tolerance
 
   pair = Mirrors {
     x: Mirror(@mirrors.x, @points_per_second),

@@ -10,8 +10,8 @@ PROGRAM = os.environ["PROGRAM"]
 SMALL = json.loads(pathlib.Path(__file__).with_name("small.json").read_text())
 
 
-def write_show(points_per_frame, frames):
-    show = {**SMALL, "points_per_frame": points_per_frame, "frames": frames}
+def write_show(points_per_frame, frames, **settings):
+    show = {**SMALL, "points_per_frame": points_per_frame, "frames": frames, **settings}
     pathlib.Path("show.json").write_text(json.dumps(show))
 
 
@@ -34,3 +34,10 @@ kept = int(report.splitlines()[1].split()[2])
 assert kept > 3000 and kept + report.count("dropped") == len(crowd), kept
 
 subprocess.check_call([PROGRAM, "preview", "show.json", "-o", "wide.png", "--size", "2048", "--overlay"])
+
+# On these mirrors every dash is tried with pauses, and then flown.
+sluggish = {"hertz": 400, "damping_percent": 150}
+write_show(65535, [{"strokes": crowd}], mirrors={"x": sluggish, "y": sluggish}, tolerance=64)
+report = subprocess.check_output([PROGRAM, "check", "show.json"], text=True)
+kept = int(report.splitlines()[1].split()[2])
+assert kept > 250 and kept + report.count("dropped") == len(crowd), kept

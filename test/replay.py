@@ -69,13 +69,15 @@ def is_inside(spot, area):
     return len({((spot - start) / (end - start)).imag > 0 for start, end in edges(shape, True)}) == 1
 
 
-def check_stream(show):
+def check_stream(show, least_lit_length=300_000):
+    """Returns the report, and the lit spots of each frame."""
     pathlib.Path("show.json").write_text(json.dumps(show))
-    subprocess.check_output([PROGRAM, "pack", "show.json", "-o", "show.ild"])
+    report = subprocess.check_output([PROGRAM, "pack", "show.json", "-o", "show.ild"], text=True)
     frames = read_frames(pathlib.Path("show.ild").read_bytes())
     assert [len(frame) for frame in frames] == [show["points_per_frame"]] * len(show["frames"])
 
     across, up = (Mirror(show["mirrors"][axis], show["points_per_second"]) for axis in "xy")
+    light = [[] for _ in frames]
     for index in [5, 0, 0, 3, 1, 4, 2]:
         outlines = {}
         for stroke in show["frames"][index]["strokes"]:
@@ -95,7 +97,35 @@ def check_stream(show):
                 assert move * TICKS >= show["min_speed"], (index, spot)
                 assert any(distance(spot, *edge) <= show["tolerance"] for edge in outlines[color]), spot
                 lit_length += move
-        assert lit_length > 300_000, "most of the drawing should be lit"
+                light[index].append(spot)
+        assert lit_length > least_lit_length, "most of the drawing should be lit"
+    return report, light
+
+
+def check_sluggish_mirrors(damping_percent, tolerance):
+    outlines = [
+        [[0, 0], [10000, 590]],
+        [[0, 0], [5000, 0]],
+        [[-3000, -3000], [3000, 3000]],
+        [[1000, 1000], [4000, 1000], [4000, 4000]],
+        [[-500, 700], [-500, 4000], [-500, 2000]],
+        [[100, 100], [2000, 300], [100, 500], [2000, 700]],
+    ]
+    mirror = {"hertz": 400, "damping_percent": damping_percent}
+    show = {
+        "points_per_second": 30000,
+        "points_per_frame": 2000,
+        "mirrors": {"x": mirror, "y": mirror},
+        "tolerance": tolerance,
+        "min_speed": 4,
+        "forbidden": [],
+        "frames": [{"strokes": [{"colors": ["#ff0000", "#00ff00"], "points": each}]} for each in outlines],
+    }
+    report, light = check_stream(show, least_lit_length=4900)
+    assert "gaps" not in report and "dropped" not in report, report
+    for outline, spots in zip(outlines, light):
+        for corner in outline:
+            assert any(abs(spot - complex(*corner)) <= tolerance for spot in spots), (outline, corner)
 
 
 def check_preview():
@@ -120,4 +150,6 @@ check_stream({**example, "tolerance": 256, "min_speed": 4})
 
 ringing = {"hertz": 1500, "damping_percent": 25}
 check_stream({**example, "tolerance": 6000, "min_speed": 100, "mirrors": {"x": ringing, "y": ringing}})
+check_sluggish_mirrors(damping_percent=100, tolerance=16)
+check_sluggish_mirrors(damping_percent=150, tolerance=64)
 check_preview()
