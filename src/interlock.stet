@@ -126,7 +126,8 @@ pub fn stops(sweep: Sweep, min_speed: Speed) -> Bool {
   least_move = min_speed * (fine_per_unit / ticks_per_point)
   for tick in 0..ticks_per_point {
     (from, to) = (sweep.path[tick], sweep.path[tick + 1])
-    if max((to.x - from.x).abs(), (to.y - from.y).abs()) < least_move { return true }
+    (x, y) = (to.x - from.x, to.y - from.y)
+    if -least_move < x < least_move and -least_move < y < least_move { return true }
   }
 
   false
