@@ -1,6 +1,6 @@
 {
   "points_per_second": 40000,
-  "points_per_frame": 1900,
+  "points_per_frame": 1970,
   "mirrors": {
     "x": {"hertz": 2500, "damping_percent": 70},
     "y": {"hertz": 2300, "damping_percent": 66}

@@ -138,7 +138,7 @@ def check_preview():
         body = file[at + 8 : at + 8 + size]
         assert struct.unpack_from(">I", file, at + 8 + size) == (zlib.crc32(kind + body),)
         if kind == b"fcTL":
-            assert struct.unpack_from(">HH", body, 20) == (1900, 40000)
+            assert struct.unpack_from(">HH", body, 20) == (1970, 40000)
         if kind in (b"IDAT", b"fdAT"):
             pictures.add(zlib.decompress(body if kind == b"IDAT" else body[4:]))
         at += 12 + size
