@@ -5,6 +5,8 @@
   it? The spec says that strokes are lost "beginning with the least important", so for now it does.
 - How slow is "stopped moving"? A settling mirror creeps for a long time, so for now it's anything
   under the show's `min_speed`.
+- Should a stroke that the mirrors can't light whole be dropped? The spec only drops strokes from
+  crowded frames, so for now it's drawn with its gaps, and reported.
 
 ## Rules that must always hold
 1. The beam is dark wherever it really is in a forbidden area, even if it only overshot into it.
@@ -13,7 +15,9 @@
 4. Every frame has exactly the number of points that I asked for.
 5. A crowded frame loses whole strokes, and never one that matters more than one that it keeps.
 6. A color changes where I drew the change, however far the mirrors lag.
-7. All of this still holds when frames are repeated, or played in another order.
+7. All light is within the tolerance of an edge of its own color.
+8. A kept stroke is lit from end to end, outside the forbidden areas, or else the report names it.
+9. All of this still holds when frames are repeated, or played in another order.
 
 ## Other rules
 - An area includes its border.

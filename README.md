@@ -11,7 +11,8 @@ each frame, and previews of what they'd draw.
     tmp/mirror-bench preview examples/regatta.json -o tmp/regatta.png
     tmp/mirror-bench preview examples/regatta.json -o tmp/frame.png --frame 3 --size 900 --overlay
 
-- `check` reports how full each frame is, how many points were darkened, and which strokes were lost.
+- `check` reports how full each frame is, how many points were darkened, and which strokes were lost
+  or have gaps.
 - `pack` also writes the stream, as an ILDA file in format 5.
 - `preview` plays the same points on the mirrors, and writes an animated PNG, from 16 to 2048 pixels
   wide. `--overlay` adds the forbidden areas and the dark beam's path.
@@ -59,29 +60,55 @@ Coordinates are whole units from -32768 to 32767, and y points up.
 | `colors` | A stroke's edges take these in turn, and start again when they run out. |
 | `importance` | The lowest goes first from a crowded frame. It's 0 if left out. `name` and `closed` are optional too. |
 
+## Flights and gaps
+
+Sluggish mirrors creep into a pause, and a creeping beam is dark. If that would leave a gap in a
+stroke that's bigger than the tolerance, the stroke is flown: the beam takes a run-up in the dark,
+and passes its ends and awkward corners at speed. That can take several times as many points.
+
+If flying doesn't help, the stroke is drawn with its gaps, and the report names it. Expect that only
+if the spacing is under four times `min_speed`, the field's border leaves no room for a run-up, or the
+flights wouldn't fit in 65,535 points. Raise the tolerance, lower `min_speed`, or move the stroke.
+
 ## What's proved
 
-- Throughout every lit point of a frame, the beam is moving and is outside every forbidden area,
-  even between the simulation's steps.
-- That still holds when frames are repeated or played in any order. It relies on each frame leaving
-  the mirrors at rest in the center, which is checked on every frame as it's made.
+These are about the finished frame, and take the simulated mirrors as the truth about the beam.
+
+- Throughout every lit point, the beam is moving and is outside every forbidden area, even between
+  the simulation's steps.
 - A frame has exactly `points_per_frame` points, and its packed records have those points' positions,
   colors and blanking.
 - Each stroke is either kept or dropped, and none that's dropped is more important than one that's
-  kept. That just the kept ones are drawn, and drawn whole, is only tested.
-- The points that are made for travel are dark, and go on until each mirror is within a quarter of
-  the tolerance of its destination. That all movement between strokes is such travel is only tested.
+  kept.
+- Each kept stroke has its own stretch of the frame, and every other point is dark. So dropped strokes
+  aren't drawn, and travel between strokes isn't lit. A stretch doesn't begin until each mirror is
+  within a quarter of the tolerance of the stroke's start, plus the run-up if it's flown.
+- All of the light in that stretch is within the tolerance of one of that stroke's edges, and has that
+  edge's color, at every step of the simulation.
+- Unless a kept stroke is marked as having gaps, its light comes within the tolerance of both ends of
+  every edge that has a length. Black counts as a color here. The one other excuse is a forbidden
+  area that the interlock finds in the beam's way. A beam that's too slow is no excuse.
+- All of this still holds when frames are repeated or played in any order.
 
-## What else is only tested
+## What's checked as it runs
 
-- The simulated mirrors behave like a textbook's spring, and come to rest. The proofs take that
-  simulation as the truth about where the beam is.
-- All light is within the tolerance of an edge of its own color, and reaches every corner.
-- The light isn't turned off far from a hazard, and a stroke isn't dropped when there's room for it.
+- That each frame leaves the mirrors at rest in the center, which playing in any order relies on, and
+  that an open stroke is entered at an end. The program stops if either is false.
+- That each point keeps to its edge, and that each corner gets light. The proofs rest on these checks:
+  a point that strays is darkened, and a stroke with a dark corner is flown or marked.
+
+## What's only tested
+
+- The simulated mirrors behave like a textbook's spring, and come to rest.
+- Strokes are marked as having gaps only in the cases above, and those are still traced from end to end.
+- The light covers the edges between the corners.
+- The interlock doesn't find an area in the way of a beam that's far from it.
+- A stroke isn't dropped when there's room for it, within the limits in NOTES.md.
 - The order of the strokes, reading a show, the stream's headers, the report and the previews.
 
 ## The code
 
 Start at src/planner.stet. It orders strokes with tour.stet, turns them into points with tracer.stet,
-and passes those to interlock.stet, which has the last word on what's lit. On four cores, packing
-65,535 frames like the example's (125 million points) takes about 11 seconds and 600 MB.
+and passes those to interlock.stet, which has the last word on what's lit. fidelity.stet says what the
+planner's claims mean by drawing a stroke, and src/lemmas has the longer proofs. On four cores, packing
+65,535 frames like the example's (129 million points) takes about 17 seconds and 600 MB.
