@@ -80,9 +80,10 @@ These are about the finished frame, and take the simulated mirrors as the truth 
   colors and blanking.
 - Each stroke is either kept or dropped, and none that's dropped is more important than one that's
   kept.
-- Each kept stroke has its own stretch of the frame, and every other point is dark. So dropped strokes
+- Each kept stroke has its own stretch of the frame, and all the rest is dark. So dropped strokes
   aren't drawn, and travel between strokes isn't lit. A stretch doesn't begin until each mirror is
-  within a quarter of the tolerance of the stroke's start, plus the run-up if it's flown.
+  within a quarter of the tolerance of an end of the stroke, or any point of a loop. A flown stroke's
+  may begin further off, by the length of its run-up.
 - All of the light in that stretch is within the tolerance of one of that stroke's edges, and has that
   edge's color, at every step of the simulation.
 - Unless a kept stroke is marked as having gaps, its light comes within the tolerance of both ends of

@@ -49,8 +49,6 @@ fn Tracer.fly_some(edit self, edges: [Edge]) -> Flight? fails FrameFull {
   before = @mark()
   var count = edges.size, cut = 1
   loop {
-    invariant @continues(old self) and @samples == old @samples
-
     course = @flight_course(edges[..count])
     pass = @draw(edges[..count], course)
     proof stays_lit(self, self, pass.start, pass.start, edges[..count], edges)

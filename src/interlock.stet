@@ -77,7 +77,6 @@ pub fn Projector.make_safe(self, plan: [Sample]) -> Frame? {
   var safe = List<Sample>(), beam = parked, forbidden_count = 0, stopped_count = 0
   for at, sample in plan {
     invariant beam == beam_after(@mirrors, plan[..at]) and beam == beam_after(@mirrors, safe)
-    invariant @darkens_only_hazards(safe, plan)
 
     sweep = @mirrors.sweep(beam, sample.aim)
     hazard = if sample.is_lit() { @hazard(sweep) } else { none }

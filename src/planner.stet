@@ -89,8 +89,6 @@ fn Planner.trace_most(self, ranked: [Stroke]) -> Tracing {
   var fitting = 0, traced = Tracing {}, too_many = ranked.size + 1
   var count = min(ranked.size, first_try)
   while count > fitting {
-    invariant @is_drawn(traced.samples, traced.legs, ranked)
-
     if @try_tracing(ranked[..count]) is some(more) {
       (fitting, traced) = (count, more)
     } else {
@@ -138,6 +136,8 @@ fn Planner.try_tracing(self, drawing: [Stroke]) -> Tracing? {
 
   spec drawn = pen.samples
   traced = pen.finish() catch FrameFull(_) { return none }
+
+  // Parking is dark, so it spoils none of the legs.
   proof darkness_changes_nothing(self, drawn, traced, legs, drawing)
   Tracing { samples: traced, legs }
 }

@@ -73,7 +73,6 @@ pub fn Stroke.edges_from(self, entry: Int) -> List<Edge> {
   is_backward = not @closed and entry > 0
   var edges = List<Edge>()
   for step in 0..if @closed { size } else { size - 1 } {
-    invariant is_chain(edges) and (edges.is_empty() or edges[0].from == @points[entry])
     invariant (edges.last()?.to else @points[entry])
       == @points[
         if is_backward {
@@ -84,9 +83,6 @@ pub fn Stroke.edges_from(self, entry: Int) -> List<Edge> {
           entry + step - size
         }
       ]
-    invariant every edge in edges {
-      any line in 0..@line_count() { @has_edge_at(line, edge) }
-    }
 
     invariant every line in 0..@line_count() {
       is_done = if is_backward {
@@ -154,8 +150,6 @@ fn share_of(change: Int, length: Int, distance: Size) -> Int {
   require length > 0, -length <= change * fine_per_unit <= length
   claim result.abs() * fine_per_unit <= distance
 
-  prove change.abs() * fine_per_unit * distance <= length * distance
-  prove (change * distance / length).abs() * length <= change.abs() * distance
   change * distance / length
 }
 

@@ -26,9 +26,7 @@ pub fn order(drawing: [Stroke]) -> List<Visit> {
   var visits = greedy_order(drawing)
 
   // Every change shortens the travel by a whole unit or more, so this ends.
-  while improve(edit visits, drawing) {
-    invariant visits.size == drawing.size and are_distinct(visits)
-  }
+  while improve(edit visits, drawing) {}
 
   proof pigeonhole_in_range(visits, visit => visit.stroke, 0, drawing.size)
   visits
@@ -61,7 +59,6 @@ fn greedy_order(drawing: [Stroke]) -> List<Visit> {
 
   var doors = Doors(all_doors, drawing.size), visits = List<Visit>()
   for at in 0..drawing.size {
-    invariant visits.size == at and doors.is_visited.size == drawing.size
     invariant every visit in visits { doors.is_visited.get(visit.stroke) == true }
     invariant visits.all_distinct(visit => visit.stroke)
 

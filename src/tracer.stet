@@ -230,6 +230,7 @@ fn Tracer.draw(edit self, edges: [Edge], course: Course) -> Pass fails FrameFull
   last = if straight == edges.size { first } else { edges[edges.size - 1] }
   near_end = last.length / fine_per_unit - @tuning.tolerance / 4
   loop {
+    // The last corner is counted in the same way as the others.
     invariant @is_in_pass(arrived, edges, pass)
 
     aim = if is_flight { last.point_at(last.length + distance) } else { last.to }
@@ -259,7 +260,6 @@ fn Tracer.move_in_light(edit self, aim: Point, edges: [Edge], edit pass: Pass) f
   sweep = @mirrors.sweep(@beam, aim)
   if pass.approaching is some(line) and line.progress(sweep.end.spot()) < -@tuning.tolerance / 4 {
     @emit(aim, dark, sweep)
-    proof stays_lit(old self, self, pass.start, pass.start, edges, edges)
     return
   }
 

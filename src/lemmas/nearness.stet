@@ -23,7 +23,6 @@ proof fn pythagoras(spot: Spot, from: Point, to: Point, distance: Int, past: Int
     end_is_near(spot, from, across, up, distance)
   } else if part > whole {
     square_grows(dot(spot, to, across, up), past)
-    prove dot(spot, to, -up, across) == side
     end_is_near(spot, to, across, up, distance)
   } else {
     foot_is_near(
@@ -54,6 +53,8 @@ proof fn end_is_near(spot: Spot, end: Point, across: Int, up: Int, distance: Int
   claim is_at(spot, end, distance)
 
   (x, y) = (spot.x - end.x * fine_per_unit, spot.y - end.y * fine_per_unit)
+
+  // This is Pythagoras, with each side multiplied by the line's length.
   prove past * past + aside * aside == (x * x + y * y) * squared_length
 }
 
@@ -82,8 +83,6 @@ proof fn foot_is_near(x: Int, y: Int, across: Int, up: Int, distance: Int) {
       distance * whole,
     )
   }
-
-  prove if aside * aside <= limit { aside * aside * squared_length <= limit * squared_length }
 }
 
 pub proof fn either_end_may_be_first(from: Point, to: Point, distance: Int) {

@@ -46,15 +46,10 @@ proof fn traced_leg_draws(
   }
 
   prove showing.lights_only(stroke, leg)
-  prove leg.start == leg.end or showing.begins_at(stroke, leg)
   if edges.size > 0 and leg.outcome is not :broken {
     prove every corner: Point {
       if pen.lights(leg.start, edges, corner) { showing.lights(corner, stroke, leg) }
     }
-
-    prove every at in 0..edges.size { showing.lights(edges[at].to, stroke, leg) }
-    prove every at in 0..edges.size { showing.lights(edges[at].from, stroke, leg) }
-    prove showing.lights_every_corner(stroke, leg)
   }
 }
 
