@@ -2,7 +2,6 @@
 // so it lags behind a moving aim, and overshoots one that stops suddenly.
 must not panic
 
-import hint
 import json { Json }
 import ./field { Bounds, Fine, Point, Spot, fine_per_unit, max_fine, min_fine }
 
@@ -76,8 +75,8 @@ fn response_time(response: Response, points_per_second: Hertz) -> u16 {
 
 pub fn Mirrors.response_time(self) -> Int { max(@x.response_time, @y.response_time) }
 
-// One step of semi-implicit Euler integration.
-fn Mirror.tick(self, motion: Motion, aim: Fine) -> Motion {
+// One step of semi-implicit Euler integration. It fails if the mirror hits an end stop.
+inline fn Mirror.tick(self, motion: Motion, aim: Fine) -> Motion fails EndStop {
   error = aim - motion.position
   if aim == 0 and error.abs() < sticking_distance and motion.velocity.abs() < sticking_velocity {
     return Motion {}
@@ -86,23 +85,37 @@ fn Mirror.tick(self, motion: Motion, aim: Fine) -> Motion {
   force = @stiffness * error - @drag * motion.velocity
   velocity = motion.velocity + ((force + gain_of_one / 2) >> gain_bits)
   position = motion.position + velocity
-
-  // A mirror has an end stop at each edge of the field. If it could overshoot the edge, the beam
-  // could get around a forbidden area that ends there.
-  if position < min_fine or position > max_fine {
-    hint.cold_path()
-    return Motion { position: position.clamp(min_fine, max_fine) }
-  }
-
+  if position < min_fine { fail EndStop { position: min_fine } }
+  if position > max_fine { fail EndStop { position: max_fine } }
   Motion { position, velocity }
 }
 
-// Runs the mirrors for one point.
+// A mirror has an end stop at each edge of the field. If it could overshoot the edge, the beam
+// could get around a forbidden area that ends there.
+data EndStop { position: Fine }
+
+// Runs the mirrors for one point. End stops are rare, and handling them in this loop would make the
+// whole program a quarter slower.
 pub fn Mirrors.sweep(self, start: Beam, aim: Point) -> Sweep {
   target = aim.spot()
   var beam = start, path = [start.spot(); ticks_per_point + 1]
   for tick in 0..ticks_per_point {
-    beam = Beam { x: @x.tick(beam.x, target.x), y: @y.tick(beam.y, target.y) }
+    x = @x.tick(beam.x, target.x) catch _ { return @sweep_with_stops(start, aim) }
+    y = @y.tick(beam.y, target.y) catch _ { return @sweep_with_stops(start, aim) }
+    beam = Beam { x, y }
+    path[tick + 1] = beam.spot()
+  }
+
+  Sweep { path, end: beam }
+}
+
+fn Mirrors.sweep_with_stops(self, start: Beam, aim: Point) -> Sweep {
+  target = aim.spot()
+  var beam = start, path = [start.spot(); ticks_per_point + 1]
+  for tick in 0..ticks_per_point {
+    x = @x.tick(beam.x, target.x) catch stop { Motion { position: stop.position } }
+    y = @y.tick(beam.y, target.y) catch stop { Motion { position: stop.position } }
+    beam = Beam { x, y }
     path[tick + 1] = beam.spot()
   }
 

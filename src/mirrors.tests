@@ -57,6 +57,10 @@ test "an overshoot ends at the edge of the field" {
   expect spots.has(Spot { x: max_fine, y: min_fine })
 }
 
+test "the quick sweep agrees with the full one" (pair: Mirrors, start: Beam, aim: Point) {
+  expect pair.sweep(start, aim) == pair.sweep_with_stops(start, aim)
+}
+
 fn comes_to_rest(pair: Mirrors, start: Beam) -> Bool {
   var beam = start
   for _ in 0..5000 {
