@@ -112,4 +112,4 @@ These are about the finished frame, and take the simulated mirrors as the truth 
 Start at src/planner.stet. It orders strokes with tour.stet, turns them into points with tracer.stet,
 and passes those to interlock.stet, which has the last word on what's lit. fidelity.stet says what the
 planner's claims mean by drawing a stroke, and src/lemmas has the longer proofs. On four cores, packing
-65,535 frames like the example's (129 million points) takes about 17 seconds and 600 MB.
+65,535 frames like the example's (129 million points) takes about 15 seconds and 600 MB.
