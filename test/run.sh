@@ -26,3 +26,11 @@ expect_text err 'no such file or folder'
 
 expect_exit 0 "$PROGRAM" --help
 expect_text out usage
+
+# A full disk under standard output is a failure to write, like any other.
+to_full_disk() { "$PROGRAM" "$@" > /dev/full; }
+expect_exit 3 to_full_disk check "$(dirname "$0")/small.json"
+expect_exit 3 to_full_disk --help
+expect_exit 3 to_full_disk pack "$(dirname "$0")/small.json" -o small.ild
+expect_text err 'mirror-bench: '
+expect_text small.ild ILDA
