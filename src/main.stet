@@ -30,7 +30,7 @@ Command is cli.Cli
 Pack is cli.Cli { out as "-o --out" }
 Preview is cli.Cli { out as "-o --out" }
 
-type Failure = bad_show(Text) | bad_arguments(Text) | write_failed(Text)
+type Failure = bad_show(Text) | bad_arguments(Text) | write_failed(Text) | closed_pipe
 
 fn load(file: cli.File) -> Show {
   source = io.read(file.path()) catch e { fail Failure.bad_arguments("{e}") }
@@ -47,6 +47,12 @@ fn save(out: cli.File, input: cli.File, fill: fn(fn([u8]) fails io.Error) fails 
     io.save_with(out.path(), fill)
   } catch io.Error(e) {
     fail Failure.write_failed("{e}")
+  }
+}
+
+fn print(text: Str) {
+  io.write_stdout("{text}\n") catch e {
+    fail if e.reason is :closed { Failure.closed_pipe } else { Failure.write_failed("{e}") }
   }
 }
 
@@ -76,7 +82,7 @@ fn pack_show(file: cli.File, options: Pack) {
   })
 
   // This comes last, because a closed pipe ends the program.
-  Console.print(text)
+  print(text)
 }
 
 fn preview_show(file: cli.File, options: Preview) {
@@ -94,7 +100,7 @@ fn preview_show(file: cli.File, options: Preview) {
 
 fn run(command: Command) {
   match command {
-    :check(file) => Console.print(plan_show(load(file), (_, _) => {}))
+    :check(file) => print(plan_show(load(file), (_, _) => {}))
     :pack(file, options) => pack_show(file, options)
     :preview(file, options) => preview_show(file, options)
   }
@@ -104,14 +110,26 @@ fn report_error(exit_code: u8, message: Str) -> u8 {
   io.report(exit_code, "mirror-bench: {system.unquoted_line(message)}")
 }
 
+fn report_failure(failure: Failure) -> u8 {
+  match failure {
+    :bad_show(message) => report_error(1, message)
+    :bad_arguments(message) => report_error(2, message)
+    :write_failed(message) => report_error(3, message)
+    :closed_pipe => 141  // Like any other command, it ends quietly after `| head`.
+  }
+}
+
 fn main() -> u8 {
-  command = cli.read<Command>("mirror-bench") catch e { return cli.report(e) }
-  run(command) catch failure {
-    return match failure {
-      :bad_show(message) => report_error(1, message)
-      :bad_arguments(message) => report_error(2, message)
-      :write_failed(message) => report_error(3, message)
+  {
+    command = cli.read<Command>("mirror-bench", prints_help: false) catch e {
+      if e.reason is not :help { return cli.report(e) }
+      print(e.help.map(line => "{line}").join("\n"))
+      return 0
     }
+
+    run(command)
+  } catch failure {
+    return report_failure(failure)
   }
 
   0

@@ -23,6 +23,7 @@ def dash(x, y):
 write_show(50, [{"strokes": [dash(0, 0)]}] * 65535)
 with subprocess.Popen([PROGRAM, "pack", "show.json", "-o", "long.ild"], stdout=subprocess.PIPE) as run:
     run.stdout.close()
+assert run.returncode == 141, run.returncode
 assert os.path.getsize("long.ild") == 65535 * (32 + 50 * 8) + 32
 
 rng = random.Random(1)
