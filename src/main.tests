@@ -38,6 +38,14 @@ test "check names a kept stroke that can't be lit from end to end" with scenario
   })
 }
 
+test "a stroke's name can't send commands to the terminal" with scenarios {
+  with_tool(() => {
+    write_file("odd.json", small_show.replace("rope", `é\u001b[2J\u009b2J\u007f\u202e\n`))
+    expect run_command("check odd.json").stdout
+      == small_report.replace("rope", "é\\u001b[2J\u{fffd}2J\u{fffd}\u{fffd}\\n")
+  })
+}
+
 test "a bad show exits with 1, and a bad command with 2" with scenarios {
   with_tool(() => {
     expect run_command("check empty.json")
