@@ -40,4 +40,5 @@
 - There are no dots: a stroke with no length counts as kept, but draws nothing. Details that are
   smaller than the tolerance may be lost too.
 - A show with an unknown field is refused.
+- Control characters and direction marks in a stroke's name are escaped or replaced in the report.
 - An output file is replaced whole or not at all, and can't be the show itself.

@@ -1,6 +1,7 @@
 // Tells the artist what became of each frame. Frames and strokes are numbered from 0, as they are
 // in the stream and in messages about the show's file.
 import json
+import printf
 import ./planner { Plan }
 import ./strokes { Stroke }
 
@@ -24,5 +25,5 @@ pub fn describe(index: Int, drawing: [Stroke], plan: Plan) -> Text {
 
 fn label(drawing: [Stroke], index: Int) -> Text {
   name = drawing[index].name else return "stroke {index}"
-  "stroke {index} {json.quote(name)}"
+  "stroke {index} {printf.replace_control_chars(json.quote(name))}"
 }
