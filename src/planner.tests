@@ -26,6 +26,12 @@ fn line(importance: Int) -> Stroke {
   Stroke { importance, colors: [red], points: [Point(-20_000, 0), Point(20_000, 0)] }
 }
 
+fn on_circle(radius: F64, degrees: Int) -> Point {
+  angle = F64(degrees).to_radians()
+  (x, y) = (radius * angle.cos(), radius * angle.sin())
+  Point(x.to_int_clamped(-32_768, 32_767), y.to_int_clamped(-32_768, 32_767))
+}
+
 test "the least important go first, and the later of two equals" {
   drawing = [line(0), line(Int.min_value()), line(0), line(Int.max_value())]
   expect planner(1000).plan(drawing).kept == [3, 0, 2, 1]
@@ -202,6 +208,21 @@ test "a frame with no room to fly a stroke drops it, and doesn't draw it with ga
   expect bench.plan([zigzag]).dropped == [0]
 }
 
+test "a stroke whose flight fits is kept, though its pauses wouldn't fit" {
+  ripple = polyline(List.filled_by(500, at => Point(10 * at, 8 * (at % 2))))
+  plan = expect_faithful(planner(1000, matched_mirrors(150, 100)), [ripple])
+  expect plan.legs.map(leg => leg.outcome) == [:flown]
+}
+
+test "the largest frame doesn't leave gaps in one stroke to make room for a lesser one" {
+  // The coil comes first in the tour, and takes most of the frame.
+  coil = polyline(List.filled_by(5820, degrees => on_circle(10_000.0, degrees)))
+  points = List.filled_by(30, at => Point(1000 * at - 15_000, 20_000 + 1000 * (at % 2)))
+  zigzag = Stroke { ..polyline(points), importance: 1 }
+  plan = planner(65_535, matched_mirrors(400, 150), 64).plan([zigzag, coil])
+  expect plan.legs.map(leg => leg.outcome) == [:flown]
+}
+
 test "a stroke that ends on the border can't be flown, so it's lit as far as it can be" {
   pair = matched_mirrors(400, 150)
   plan = planner(2000, pair, 64).plan([polyline([field.center, Point(32_767, 0)])])
@@ -211,14 +232,7 @@ test "a stroke that ends on the border can't be flown, so it's lit as far as it 
 
 test "a finely divided circle is lit whole on sluggish mirrors" {
   radius = each(100.0, 400.0, 3000.0)
-  points = List.filled_by(360, degrees => {
-    angle = F64(degrees).to_radians()
-    Point(
-      (radius * angle.cos()).to_int_clamped(-3000, 3000),
-      (radius * angle.sin()).to_int_clamped(-3000, 3000),
-    )
-  })
-
+  points = List.filled_by(360, degrees => on_circle(radius, degrees))
   circle = Stroke { colors: [red], closed: true, points }
   expect expect_faithful(planner(4000, matched_mirrors(400, 150), 64), [circle]).kept == [0]
 }
