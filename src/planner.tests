@@ -191,10 +191,8 @@ test "a stroke is lit whole if the spacing and the border leave room" (seed: u32
     plan = expect_faithful(bench, [stroke])
     expect plan.legs.all(leg => leg.outcome is not :broken)
 
-    // Flights that were given up take no room. The first try does have to fit, and it's the only
-    // one at the highest `min_speed`.
-    with_pauses = planner(65_535, pair, tolerance, 65_535).plan([stroke]).needed
-    bench.frame_size = max(max(plan.needed, with_pauses), 1)
+    // Tries that were given up take no room.
+    bench.frame_size = max(plan.needed, 1)
     expect bench.plan([stroke]).legs == plan.legs
   }
 }

@@ -1,5 +1,7 @@
 import random
-import ./fixtures { green, matched_mirrors, mirror, polyline, red, scribble }
+import ./fixtures {
+  green, log_between, matched_mirrors, mirror, polyline, random_mirrors, red, scribble,
+}
 import ./glows { play, stray_glow, unlit_place }
 import ./strokes { Stroke }
 import ./tuning { tune }
@@ -63,6 +65,33 @@ test "a plan may fill its frame, but no more" {
   plan = traced(usual_mirrors(), drawn)
   expect traced(usual_mirrors(), drawn, plan.size) == plan
   expect traced(usual_mirrors(), drawn, plan.size - 1) fails FrameFull {}
+}
+
+// The samples that a stroke adds to a frame whose first `used` are spent, or none if it doesn't
+// fit.
+fn added_to_frame(fresh: Tracer, stroke: Stroke, used: Size, room: Size) -> List<Sample>? {
+  samples = List.filled(used, Sample { aim: field.center, color: dark })
+  var tracer = Tracer { ..fresh, capacity: used + room, samples }
+  _ = tracer.trace(stroke.edges_from(0)) catch FrameFull(_) { return none }
+  all = tracer.finish() catch FrameFull(_) { return none }
+  copy all[used..]
+}
+
+test "the room in a frame decides whether a stroke fits, and nothing else" (seed: u32) {
+  var rng = random.new(seed)
+  (pair, margin) = (random_mirrors(edit rng), log_between(edit rng, 16, 1000))
+  fresh = Tracer(pair, tune(pair, margin), log_between(edit rng, 1, 32), max_capacity)
+
+  // A flight cuts through a fine ripple, so it may take fewer points than pauses do.
+  ripple = polyline(List.filled_by(1000, at => Point(at * margin / 100, at % 2 * margin / 100)))
+  stroke = if rng.chance(0.5) { ripple } else { scribble(edit rng, margin) }
+  whole = added_to_frame(fresh, stroke, 0, max_capacity) else return
+  for room in [whole.size, rng.between(0, min(2 * whole.size, max_capacity))] {
+    for used in [0, max_capacity - room] {
+      added = added_to_frame(fresh, stroke, used, room)
+      expect added == if room >= whole.size { whole } else { none }
+    }
+  }
 }
 
 test "a stroke with no length takes no points" {
