@@ -25,10 +25,10 @@
   for areas uses the upright box around the beam's path in that point, so it errs toward dark.
 - If the tolerance makes the spacing less than `min_speed`, strokes are darkened as stopped.
 - A point is dark if the beam would be further than the tolerance from its edge.
-- A stroke is first tried with pauses, and is dropped if that doesn't fit. One that has to be flown is
-  dropped if its flights don't fit, and isn't drawn with gaps instead.
-- If even flights leave a gap, or would overfill the largest frame, the whole stroke is drawn with
-  pauses, and reported.
+- The room in a frame decides whether a stroke is kept, and not how it's drawn. One that has to be
+  flown is dropped if its flights don't fit, and isn't drawn with gaps instead.
+- If even flights leave a gap, or would overfill the largest frame by themselves, the whole stroke is
+  drawn with pauses, and reported.
 - The mirrors have end stops at the edges of the field, so the beam never leaves it.
 - Leaving the center and parking there count toward a frame's points. Spare points are dark, and
   spent parked.

@@ -97,19 +97,54 @@ pub fn Tracer.trace(edit self, edges: [Edge]) -> Leg fails FrameFull {
 
   if edges.is_empty() { return Leg {} }
   before = @mark()
-  paused = @trace_with_pauses(edges)
-  if paused.outcome is not :broken or @tuning.spacing <= @min_speed { return paused }
+  if @try_pauses(edges, @capacity) is some(paused) {
+    if paused.outcome is not :broken or @tuning.spacing <= @min_speed { return paused }
+  } else {
+    @rewind(before)
+    if not @fits_when_flown(edges) { fail FrameFull {} }
+  }
 
-  // A lack of room in this frame mustn't decide whether the stroke has gaps. If it's flown and
-  // overfills the frame, the next sample fails.
+  // A lack of room in this frame mustn't decide whether the stroke has gaps.
   @rewind(before)
-  capacity = replace(edit @capacity, max_capacity)
-  flown = @fly(edges) catch FrameFull(_) { none }
-  @capacity = capacity
-  if flown is some(leg) { return leg }
+  if @try_flights(edges, before.size + max_capacity) is some(flown) {
+    if @samples.size > @capacity { fail FrameFull {} }
+    return flown
+  }
 
   @rewind(before)
   @trace_with_pauses(edges)
+}
+
+// Whether a stroke has to be flown, and fits that way. Flights can take fewer points than pauses.
+// They're tried first, so that a huge stroke isn't traced whole for a small frame.
+fn Tracer.fits_when_flown(edit self, edges: [Edge]) -> Bool {
+  claim @continues(old self)
+
+  before = @mark()
+  if @tuning.spacing <= @min_speed or @try_flights(edges, @capacity) is none { return false }
+  @rewind(before)
+  @try_pauses(edges, before.size + max_capacity)?.outcome != :paused
+}
+
+// These two return none if the samples would outgrow `limit`, which may be past the frame's end.
+fn Tracer.try_pauses(edit self, edges: [Edge], limit: Size) -> Leg? {
+  claim @continues(old self)
+  claim if result is some(leg) { @has_traced(old self, edges, leg) }
+
+  capacity = replace(edit @capacity, limit)
+  leg: Leg? = @trace_with_pauses(edges) catch FrameFull(_) { none }
+  @capacity = capacity
+  leg
+}
+
+fn Tracer.try_flights(edit self, edges: [Edge], limit: Size) -> Leg? {
+  claim @continues(old self)
+  claim if result is some(leg) { @has_traced(old self, edges, leg) }
+
+  capacity = replace(edit @capacity, limit)
+  leg = @fly(edges) catch FrameFull(_) { none }
+  @capacity = capacity
+  leg
 }
 
 fn Tracer.trace_with_pauses(edit self, edges: [Edge]) -> Leg fails FrameFull {
