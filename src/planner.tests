@@ -2,7 +2,8 @@ import random
 import ./areas { Circle }
 import ./field { Point }
 import ./fixtures {
-  log_between, matched_mirrors, mirror, polyline, random_mirrors, red, scattered_strokes, scribble,
+  green, log_between, matched_mirrors, mirror, polyline, random_mirrors, red, scattered_strokes,
+  scribble,
 }
 import ./glows { play, stray_glow, unlit_place }
 import ./interlock { Speed }
@@ -154,6 +155,19 @@ test "no light strays and no gap goes unreported, at any tolerance and on any mi
   for at, leg in plan.legs {
     if leg.outcome is not :broken { expect unlit_place(light, [kept[at]], tolerance) == none }
   }
+}
+
+test "dashes that are in step with the spacing are lit all along the line" {
+  // The spacing is 381, so every point could land on the second color.
+  pair = matched_mirrors(2000, 100)
+  (dash, other) = each((191, dark), (191, green), (300, green), (20, dark))
+  points = List.filled_by(200, at => Point(at / 2 * 381 + at % 2 * dash - 20_000, 0))
+  plan = planner(2000, pair).plan([Stroke { colors: [red, other], points }])
+  expect plan.legs.map(leg => leg.outcome) == [:paused]
+
+  red_light = play(pair, plan.frame.samples).filter(glow => glow.color == red)
+  dashes = points.chunks(2).map(ends => Stroke { colors: [red], points: ends })
+  expect unlit_place(red_light, dashes, 256) == none
 }
 
 test "mirrors that are too unlike to keep to a line go dark where they leave it" {
