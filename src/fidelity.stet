@@ -1,11 +1,10 @@
 // What it means for a frame to draw some strokes, each in its own leg. These are the words of the
 // planner's claims. They look only at the artist's points and at where the beam really goes.
-import ./field { Point }
-import ./flashes { Flash, comes_to, has_arrived, light_of, stays_on }
+import ./flashes { Flash, comes_to, has_arrived, light_of, stays_on, suits }
 import ./interlock { Projector, beam_after, keeps_moving }
 import ./nearness { Tolerance }
 import ./samples { Sample, dark }
-import ./strokes { Stroke }
+import ./strokes { End, Stroke }
 import ./tracer { Leg, run_up_length }
 
 // No two legs share a sample, and all that's between them is dark.
@@ -31,7 +30,7 @@ pub spec fn Showing.draws(self, stroke: Stroke, leg: Leg) -> Bool {
   leg.start <= leg.end <= @played.size
     and (leg.start == leg.end or @begins_at(stroke, leg))
     and @lights_only(stroke, leg)
-    and (leg.outcome is :broken or @lights_every_corner(stroke, leg))
+    and (leg.outcome is :broken or @lights_every_end(stroke, leg))
 }
 
 // None of the travel to a stroke is in its leg. The beam is already at an entry, or its run-up.
@@ -65,21 +64,24 @@ pub spec fn is_part_of(flash: Flash, stroke: Stroke, tolerance: Int) -> Bool {
   }
 }
 
-pub spec fn Showing.lights_every_corner(self, stroke: Stroke, leg: Leg) -> Bool {
+pub spec fn Showing.lights_every_end(self, stroke: Stroke, leg: Leg) -> Bool {
   every line in 0..stroke.line_count() {
-    (from, to) = (stroke.point(line), stroke.point(line + 1))
-    from == to or (@lights(from, stroke, leg) and @lights(to, stroke, leg))
+    (from, to, color) = (stroke.point(line), stroke.point(line + 1), stroke.color(line))
+    from == to
+      or (@lights(End { point: from, other: to, color }, stroke, leg)
+        and @lights(End { point: to, other: from, color }, stroke, leg))
   }
 }
 
-// A forbidden area excuses a dark corner, but a beam that's too slow doesn't.
-pub spec fn Showing.lights(self, corner: Point, stroke: Stroke, leg: Leg) -> Bool {
+// A forbidden area excuses a dark end, but a beam that's too slow doesn't.
+pub spec fn Showing.lights(self, end: End, stroke: Stroke, leg: Leg) -> Bool {
   opaque
   any at in 0..@played.size {
     flash = @light()[at]
     leg.start <= at < leg.end
-      and comes_to(flash.sweep, corner, @tolerance)
+      and comes_to(flash.sweep, end.point, @tolerance)
       and keeps_moving(flash.sweep, @projector.min_speed)
-      and (is_part_of(flash, stroke, @tolerance) or @projector.may_trespass(flash.sweep))
+      and ((is_part_of(flash, stroke, @tolerance) and suits(flash.color, end, @tolerance))
+        or @projector.may_trespass(flash.sweep))
   }
 }

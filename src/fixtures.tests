@@ -3,7 +3,7 @@ import math { tau }
 import random
 import ./field { Point }
 import ./mirrors { DampingPercent, Hertz, Mirror, Mirrors, Response }
-import ./samples { Color }
+import ./samples { Color, dark }
 import ./strokes { Stroke }
 
 pub const points_per_second = 30_000
@@ -50,6 +50,28 @@ pub fn scribble(edit rng: random.Rng, tolerance: Int = 256) -> Stroke {
   }
 
   Stroke { ..polyline(points), closed: rng.chance(0.25) }
+}
+
+// A line or a gentle arc with a repeating pattern of colors, some of which may be black. Half of
+// the patterns are in step with the spacing.
+pub fn dashed_line(edit rng: random.Rng, spacing: Int) -> Stroke {
+  var colors = List<Color>(), shares = List<F64>()
+  for _ in 0..rng.between(2, 4) {
+    colors.push([red, green, blue, dark, dark][rng.below(5)])
+    shares.push(0.01 + rng.float())
+  }
+
+  period = F64(spacing)
+    * if rng.chance(0.5) { 2.0 / F64(rng.between(1, 6)) } else { 6.0 * rng.float() }
+  curl = if rng.chance(0.5) { 0.0 } else { 0.1 * rng.float() }
+  var points = List<Point>(), x = 0.0, y = 0.0, heading = tau * rng.float()
+  for at in 0..rng.between(2, 100) {
+    points.push(Point(x.to_int_clamped(-32_768, 32_767), y.to_int_clamped(-32_768, 32_767)))
+    length = period * shares[at % shares.size] / shares.sum()
+    (x, y, heading) = (x + length * heading.cos(), y + length * heading.sin(), heading + curl)
+  }
+
+  Stroke { colors, points }
 }
 
 // Small open and closed strokes all over the field. Many have the same importance.

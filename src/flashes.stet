@@ -3,7 +3,8 @@ import ./field { Point, fine_per_unit }
 import ./interlock { beam_after }
 import ./mirrors { Beam, Mirrors, Sweep, parked }
 import ./nearness { is_at, is_on }
-import ./samples { Color, Sample }
+import ./samples { Color, Sample, dark }
+import ./strokes { End }
 
 // Where the beam really goes during one sample, and its color.
 pub spec data Flash { sweep: Sweep, color: Color }
@@ -26,6 +27,14 @@ pub spec fn stays_on(sweep: Sweep, from: Point, to: Point, tolerance: Int) -> Bo
 pub spec fn comes_to(sweep: Sweep, point: Point, tolerance: Int) -> Bool {
   opaque
   any spot in sweep.path { is_at(spot, point, tolerance) }
+}
+
+// A black line needs no light, and one that's no longer than the tolerance can make do with another
+// color's. Any other line needs its own.
+pub spec fn suits(light: Color, end: End, tolerance: Int) -> Bool {
+  end.color == dark
+    or light == end.color
+    or (light != dark and is_at(end.other.spot(), end.point, tolerance))
 }
 
 // Whether each mirror is within a quarter of the tolerance of a point, but for a run-up.

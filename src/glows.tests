@@ -2,7 +2,7 @@
 // own points, so it shares no geometry with the code that it judges.
 import ./field { Point }
 import ./mirrors { Mirrors, parked }
-import ./samples { Color, Sample }
+import ./samples { Color, Sample, dark }
 import ./strokes { Stroke }
 
 // Where the beam is, in units, at one tick of a lit sample.
@@ -59,16 +59,19 @@ pub fn stray_glow(light: [Glow], drawing: [Stroke], tolerance: Int) -> Glow? {
   none
 }
 
-// The first corner, or place along an edge, that has no light within the tolerance.
+// The first corner, or place along an edge, that has no light within the tolerance. A black edge
+// needs none, and one that's longer than the tolerance needs its own color.
 pub fn unlit_place(light: [Glow], drawing: [Stroke], tolerance: Int) -> Point? {
   var latest = 0
-  for Line { from, to, .. } in lines_of(drawing) {
+  for Line { from, to, color } in lines_of(drawing).filter(line => line.color != dark) {
     (across, up) = (to.x - from.x, to.y - from.y)
+    is_short = across * across + up * up <= tolerance * tolerance
     steps = (2 * (across.abs() + up.abs())).ceil_div(tolerance)
     for step in 0..=steps {
       place = Point(from.x + across * step / steps, from.y + up * step / steps)
-      latest = find_from(light, latest, glow => glow.distance_to(place, place) <= F64(tolerance))
-        else return place
+      latest = find_from(light, latest, glow => {
+        (is_short or glow.color == color) and glow.distance_to(place, place) <= F64(tolerance)
+      }) else return place
     }
   }
 

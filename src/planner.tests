@@ -2,8 +2,8 @@ import random
 import ./areas { Circle }
 import ./field { Point }
 import ./fixtures {
-  green, log_between, matched_mirrors, mirror, polyline, random_mirrors, red, scattered_strokes,
-  scribble,
+  dashed_line, green, log_between, matched_mirrors, mirror, polyline, random_mirrors, red,
+  scattered_strokes, scribble,
 }
 import ./glows { play, stray_glow, unlit_place }
 import ./interlock { Speed }
@@ -118,6 +118,12 @@ fn expect_faithful(bench: Planner, drawing: [Stroke]) -> Plan {
   plan
 }
 
+fn has_room_to_fly(bench: Planner, stroke: Stroke) -> Bool {
+  Projector { mirrors: pair, min_speed, .. } = bench.projector
+  room = 32_767 - bench.tuning.tolerance - 4 * min_speed * pair.response_time()
+  stroke.points.all(point => point.jump_to(field.center) <= room)
+}
+
 test "a crowded frame draws its kept strokes whole" (seed: u32, frame_size: SmallFrame) {
   _ = expect_faithful(planner(frame_size), scattered_strokes(seed, 20))
 }
@@ -170,6 +176,18 @@ test "dashes that are in step with the spacing are lit all along the line" {
   expect unlit_place(red_light, dashes, 256) == none
 }
 
+test "any pattern of colors is lit all along its line" (seed: u32) {
+  var rng = random.new(seed)
+  var bench = planner(20_000, random_mirrors(edit rng), log_between(edit rng, 16, 100))
+  if bench.tuning.spacing < 4 { return }
+  bench.projector.min_speed = log_between(edit rng, 1, bench.tuning.spacing / 4)
+  stroke = dashed_line(edit rng, bench.tuning.spacing)
+  if has_room_to_fly(bench, stroke) {
+    plan = expect_faithful(bench, [stroke])
+    expect plan.kept == [0] and plan.legs[0].outcome is not :broken
+  }
+}
+
 test "mirrors that are too unlike to keep to a line go dark where they leave it" {
   // Even at one unit a point, one is 127 units behind the other.
   pair = Mirrors { x: mirror(150, 200), y: mirror(2000, 20) }
@@ -200,8 +218,7 @@ test "a stroke is lit whole if the spacing and the border leave room" (seed: u32
   min_speed = log_between(edit rng, 1, max(bench.tuning.spacing / 4, 1))
   bench.projector.min_speed = min_speed
   stroke = scribble(edit rng, tolerance)
-  room = 32_767 - tolerance - 4 * min_speed * pair.response_time()
-  if bench.tuning.spacing >= 4 and stroke.points.all(point => point.jump_to(field.center) <= room) {
+  if bench.tuning.spacing >= 4 and has_room_to_fly(bench, stroke) {
     plan = expect_faithful(bench, [stroke])
     expect plan.legs.all(leg => leg.outcome is not :broken)
 
@@ -269,6 +286,9 @@ test "a flight keeps out of a forbidden area, and lights all of the rest" {
 
   light = play(pair, plan.frame.samples)
   expect light.all(glow => glow.x * glow.x + glow.y * glow.y > 1_000_000.0)
-  outside = [polyline([Point(5000, 0), Point(1100, 0)]), polyline([Point(0, 1100), Point(0, 5000)])]
+  outside = [
+    polyline([Point(5000, 0), Point(1100, 0)]),
+    Stroke { colors: [green], points: [Point(0, 1100), Point(0, 5000)] },
+  ]
   expect unlit_place(light, outside, 64) == none
 }

@@ -24,6 +24,9 @@ pub data Edge { from: Point, to: Point, color: Color, length: Int }
 // Whether a length is at least each mirror's move from one point to another.
 fn spans(length: Int, from: Point, to: Point) -> Bool { length >= from.jump_to(to) * fine_per_unit }
 
+// One end of a line of some color, whose far end is at `other`.
+pub data End { point: Point, other: Point, color: Color }
+
 // What the artist drew, for claims. Line number `at` goes from that point to the next.
 pub spec fn Stroke.line_count(self) -> Int {
   if @closed { @points.size } else { @points.size - 1 }

@@ -1,13 +1,12 @@
 // Carries what the tracer promises of each stroke through to the finished frame.
 part of planner
 
-import ../field { Point }
 import ../fidelity { is_part_of }
 import ../flashes { Flash, later_samples_change_nothing, light_of, stays_on }
 import ../interlock { is_darkened }
 import ../mirrors { Mirrors }
 import ../nearness { either_end_may_be_first }
-import ../strokes { Edge, is_chain }
+import ../strokes { Edge, End, is_chain }
 import ../tracer { is_on_some }
 
 spec fn Planner.is_drawn(self, played: [Sample], legs: [Leg], drawing: [Stroke]) -> Bool {
@@ -47,8 +46,8 @@ proof fn traced_leg_draws(
 
   prove showing.lights_only(stroke, leg)
   if edges.size > 0 and leg.outcome is not :broken {
-    prove every corner: Point {
-      if pen.lights(leg.start, edges, corner) { showing.lights(corner, stroke, leg) }
+    prove every end: End {
+      if pen.lights(leg.start, edges, end.point) { showing.lights(end, stroke, leg) }
     }
   }
 }
@@ -71,9 +70,9 @@ proof fn stays_drawn(bench: Planner, start: [Sample], whole: [Sample], stroke: S
   claim bench.showing(whole).draws(stroke, leg)
 
   later_samples_change_nothing(bench.projector.mirrors, start, whole)
-  prove every corner: Point {
-    if bench.showing(start).lights(corner, stroke, leg) {
-      bench.showing(whole).lights(corner, stroke, leg)
+  prove every end: End {
+    if bench.showing(start).lights(end, stroke, leg) {
+      bench.showing(whole).lights(end, stroke, leg)
     }
   }
 }
@@ -115,10 +114,8 @@ proof fn interlock_spares_leg(
     light_of(pair, safe)[at].sweep == light_of(pair, plan)[at].sweep
   }
 
-  prove every corner: Point {
-    if bench.showing(plan).lights(corner, stroke, leg) {
-      bench.showing(safe).lights(corner, stroke, leg)
-    }
+  prove every end: End {
+    if bench.showing(plan).lights(end, stroke, leg) { bench.showing(safe).lights(end, stroke, leg) }
   }
 
   prove bench.showing(safe).lights_only(stroke, leg)
