@@ -16,7 +16,8 @@
 5. A crowded frame loses whole strokes, and never one that matters more than one that it keeps.
 6. A color changes where I drew the change, however far the mirrors lag.
 7. All light is within the tolerance of an edge of its own color.
-8. A kept stroke is lit from end to end, outside the forbidden areas, or else the report names it.
+8. Away from the forbidden areas, every edge of a kept stroke that isn't black has light within the
+   tolerance, or else the report names the stroke. An edge that's longer than that has its own color.
 9. All of this still holds when frames are repeated, or played in another order.
 
 ## Other rules
@@ -37,6 +38,9 @@
   bisection, so a larger number that fits only by a luckier order may be missed.
 - A stroke uses its points even where an area hides it, or its color is black.
 - An open stroke may be drawn from either end, and a closed one from any of its points.
+- If the usual spacing would step over an edge that's longer than the tolerance and lose its color, or
+  would miss a dash between two points of the same color, the whole stroke or flight is drawn at half
+  the tolerance, or twice `min_speed` if that's more. That takes up to three times the points.
 - There are no dots: a stroke with no length counts as kept, but draws nothing. Details that are
   smaller than the tolerance may be lost too.
 - A show with an unknown field is refused.

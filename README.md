@@ -65,6 +65,7 @@ Coordinates are whole units from -32768 to 32767, and y points up.
 Sluggish mirrors creep into a pause, and a creeping beam is dark. If that would leave a gap in a
 stroke that's bigger than the tolerance, the stroke is flown: the beam takes a run-up in the dark,
 and passes its ends and awkward corners at speed. That can take several times as many points.
+A stroke is also flown if pauses would miss a short dash at an end or a corner.
 
 If flying doesn't help, the stroke is drawn with its gaps, and the report names it. Expect that only
 if the spacing is under four times `min_speed`, the field's border leaves no room for a run-up, or the
@@ -87,22 +88,23 @@ These are about the finished frame, and take the simulated mirrors as the truth 
 - All of the light in that stretch is within the tolerance of one of that stroke's edges, and has that
   edge's color, at every step of the simulation.
 - Unless a kept stroke is marked as having gaps, its light comes within the tolerance of both ends of
-  every edge that has a length. Black counts as a color here. The one other excuse is a forbidden
-  area that the interlock finds in the beam's way. A beam that's too slow is no excuse.
+  every edge that has a length and isn't black. If the edge is longer than the tolerance, that light
+  has the edge's own color. The one other excuse is a forbidden area that the interlock finds in the
+  beam's way. A beam that's too slow is no excuse.
 - All of this still holds when frames are repeated or played in any order.
 
 ## What's checked as it runs
 
 - That each frame leaves the mirrors at rest in the center, which playing in any order relies on, and
   that an open stroke is entered at an end. The program stops if either is false.
-- That each point keeps to its edge, and that each corner gets light. The proofs rest on these checks:
-  a point that strays is darkened, and a stroke with a dark corner is flown or marked.
+- That each point keeps to its edge, and that each end of an edge gets its light. The proofs rest on
+  these checks: a point that strays is darkened, and a stroke with an unlit end is flown or marked.
 
 ## What's only tested
 
 - The simulated mirrors behave like a textbook's spring, and come to rest.
 - Strokes are marked as having gaps only in the cases above, and those are still traced from end to end.
-- The light covers the edges between the corners.
+- The light covers the edges between their ends, and both colors of a fine pattern show.
 - The interlock doesn't find an area in the way of a beam that's far from it.
 - A stroke isn't dropped when there's room for it, within the limits in NOTES.md.
 - The order of the strokes, reading a show, the stream's headers, the report and the previews.

@@ -1,4 +1,4 @@
-import ./fixtures { red }
+import ./fixtures { green, red }
 import ./mirrors { Beam, Motion }
 
 // The beam goes along two edges in a row, and is lit at each #. The places are 10 units apart, and
@@ -27,4 +27,15 @@ test is_covered {
   "######...######" => false
   "..............." => false
   "########"        => false
+}
+
+// Whether light of one color will do for the start of an edge, at a tolerance of 25.
+fn will_do(light: Color, color: Color, length: field.Coordinate) -> Bool {
+  sweep = Sweep { path: [field.center.spot(); 9], end: mirrors.parked }
+  reveals(sweep, light, End { point: field.center, other: Point(length, 0), color }, 25)
+}
+
+test "an edge needs its own color, unless it's black or short" {
+  expect will_do(red, red, 26) and will_do(green, red, 25) and will_do(red, dark, 26)
+  expect not will_do(green, red, 26) and not will_do(dark, red, 1)
 }

@@ -12,7 +12,7 @@ fn Tracer.fly(edit self, edges: [Edge]) -> Leg? fails FrameFull {
   first = try @fly_some(edges)
   var done = first.edge_count
   while done < edges.size {
-    invariant @adds_only(old self, edges) and @lights_corners(first.start, edges, done + 1)
+    invariant @adds_only(old self, edges) and @lights_ends(first.start, edges, 2 * done)
     invariant @has_traveled(
       old self,
       first.start,
@@ -37,7 +37,7 @@ fn Tracer.fly_some(edit self, edges: [Edge]) -> Flight? fails FrameFull {
   claim @continues(old self)
   claim if succeeds and result is some(flight) {
     @adds_only(old self, edges)
-      and @lights_corners(flight.start, edges, flight.edge_count + 1)
+      and @lights_ends(flight.start, edges, 2 * flight.edge_count)
       and @has_traveled(
         old self,
         flight.start,
@@ -70,7 +70,7 @@ fn Tracer.flight_course(self, edges: [Edge]) -> Course {
   straight = straight_count(edges, @tuning.tolerance / 4)
 
   // At full speed, no sample might be wholly near a short edge.
-  gentle = max(@tuning.tolerance / 2, 2 * @min_speed) * fine_per_unit
+  gentle = @gentle_spacing()
   Course {
     spacing: min(@tuning.spacing * fine_per_unit, max(chord(edges[..straight]).length, gentle)),
     run_up: run_up_length(@mirrors, @tuning.tolerance, @min_speed),

@@ -169,7 +169,9 @@ test "dashes that are in step with the spacing are lit all along the line" {
   (dash, other) = each((191, dark), (191, green), (300, green), (20, dark))
   points = List.filled_by(200, at => Point(at / 2 * 381 + at % 2 * dash - 20_000, 0))
   plan = planner(2000, pair).plan([Stroke { colors: [red, other], points }])
-  expect plan.legs.map(leg => leg.outcome) == [:paused]
+
+  // A pause ends the light 64 units early, so only a flight can reach a last dash of 20.
+  expect plan.legs.map(leg => leg.outcome) == [if dash == 20 { :flown } else { :paused }]
 
   red_light = play(pair, plan.frame.samples).filter(glow => glow.color == red)
   dashes = points.chunks(2).map(ends => Stroke { colors: [red], points: ends })

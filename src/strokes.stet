@@ -112,9 +112,12 @@ pub fn Stroke.edges_from(self, entry: Int) -> List<Edge> {
   edges
 }
 
-// Where one of a chain of edges starts, or for `edges.size`, where the last one ends.
-pub fn corner(edges: [Edge], at: Int) -> Point {
-  if at == 0 { edges[0].from } else { edges[at - 1].to }
+pub fn Edge.first_end(self) -> End { End { point: @from, other: @to, color: @color } }
+pub fn Edge.last_end(self) -> End { End { point: @to, other: @from, color: @color } }
+
+// The ends are numbered in the order that they're drawn, two to an edge.
+pub fn end_at(edges: [Edge], at: Size) -> End {
+  if at % 2 == 0 { edges[at / 2].first_end() } else { edges[at / 2].last_end() }
 }
 
 pub fn Edge.new(from: Point, to: Point, color: Color) -> Edge {
@@ -172,7 +175,7 @@ pub fn Edge.offset(self, spot: Spot) -> Int {
 
 // The line from the start of a chain of edges to its end, which has to be somewhere else.
 pub fn chord(edges: [Edge]) -> Edge {
-  Edge(edges[0].from, corner(edges, edges.size), edges[0].color)
+  Edge(edges[0].from, edges[edges.size - 1].to, edges[0].color)
 }
 
 // How many of the leading edges run along their chord, within a margin. It may not be the most.
@@ -188,7 +191,7 @@ pub fn straight_count(edges: [Edge], margin: Int) -> Size {
 }
 
 fn is_straight(edges: [Edge], margin: Int) -> Bool {
-  if edges[0].from == corner(edges, edges.size) { return false }
+  if edges[0].from == edges[edges.size - 1].to { return false }
   line = chord(edges)
   edges.all(edge => {
     line.from.jump_to(edge.to) <= margin

@@ -4,12 +4,14 @@ part flights, lemmas/tracer
 
 import ./coverage { Coverage }
 import ./field { Bounds, Point, fine_per_unit }
-import ./flashes { Flash, comes_to, has_arrived, later_samples_change_nothing, light_of, stays_on }
+import ./flashes {
+  Flash, comes_to, has_arrived, later_samples_change_nothing, light_of, stays_on, suits,
+}
 import ./interlock { Speed, beam_after, keeps_moving, stops }
 import ./mirrors { Beam, Mirrors, Sweep, parked, ticks_per_point }
 import ./nearness { Tolerance, is_near_line }
 import ./samples { Color, Sample, dark }
-import ./strokes { Edge, chord, straight_count }
+import ./strokes { Edge, End, chord, straight_count }
 import ./tuning { Tuning }
 
 // Nobody sees an overshoot in the dark, so travel is this many times as fast as drawing.
@@ -44,6 +46,7 @@ data Pass {
   approaching: Edge?,
   aim_edge: Size = 0,
   beam_edge: Size = 0,
+  has_missed_color: Bool = false,
 }
 
 // A place in the samples that the tracer can go back to.
@@ -83,7 +86,7 @@ pub spec fn Tracer.has_traced(self, before: Tracer, edges: [Edge], leg: Leg) -> 
   @adds_only(before, edges)
     and leg.end == @samples.size
     and @has_traveled(before, leg.start, edges[0].from, run_up)
-    and (leg.outcome is :broken or @lights_corners(leg.start, edges, edges.size + 1))
+    and (leg.outcome is :broken or @lights_ends(leg.start, edges, 2 * edges.size))
 }
 
 pub fn Tracer.new(pair: Mirrors, tuned: Tuning, min_speed: Speed, capacity: Size) -> Tracer {
@@ -157,6 +160,9 @@ fn Tracer.trace_with_pauses(edit self, edges: [Edge]) -> Leg fails FrameFull {
   Leg { start: pass.start, end: @samples.size, outcome }
 }
 
+// A spacing, in fine units, at which the whole of a sample is near any detail that it passes.
+fn Tracer.gentle_spacing(self) -> Int { max(@tuning.tolerance / 2, 2 * @min_speed) * fine_per_unit }
+
 fn Tracer.mark(self) -> Mark { Mark { size: @samples.size, aim: @aim, beam: @beam } }
 
 fn Tracer.rewind(edit self, mark: Mark) {
@@ -212,15 +218,31 @@ fn Tracer.move_in_dark(edit self, aim: Point) fails FrameFull {
   @emit(aim, dark, @mirrors.sweep(@beam, aim))
 }
 
-// Travels to some edges, and makes one pass along them. A flight gives up at its first gap.
-//
-// Points are evenly spaced along all of the edges, so a curve of many short ones costs no more than
-// its length. The spacing only starts again after a pause.
+// Makes a pass along some edges, and does it again more slowly if it stepped over a color.
 fn Tracer.draw(edit self, edges: [Edge], course: Course) -> Pass fails FrameFull {
   claim @continues(old self)
   claim if succeeds {
     @adds_only(old self, edges)
-      and @lights_corners(result.start, edges, result.coverage.corners)
+      and @lights_ends(result.start, edges, result.coverage.ends)
+      and @has_traveled(old self, result.start, edges[0].from, course.run_up)
+  }
+
+  before = @mark()
+  pass = @make_pass(edges, course)
+  if not pass.has_missed_color or course.spacing <= @gentle_spacing() { return pass }
+  @rewind(before)
+  @make_pass(edges, Course { ..course, spacing: @gentle_spacing() })
+}
+
+// Travels to some edges, and makes one pass along them. A flight gives up at its first gap.
+//
+// Points are evenly spaced along all of the edges, so a curve of many short ones costs no more than
+// its length. The spacing only starts again after a pause.
+fn Tracer.make_pass(edit self, edges: [Edge], course: Course) -> Pass fails FrameFull {
+  claim @continues(old self)
+  claim if succeeds {
+    @adds_only(old self, edges)
+      and @lights_ends(result.start, edges, result.coverage.ends)
       and @has_traveled(old self, result.start, edges[0].from, course.run_up)
   }
 
@@ -284,12 +306,10 @@ fn Tracer.can_turn_onto(self, edge: Edge) -> Bool {
   edge.offset(@beam.spot()) <= margin and edge.progress(@beam.spot()) <= margin
 }
 
-// The sample takes the color of the edge that the beam is on halfway through it, which shifts each
-// change of color by the lag at that place.
 fn Tracer.move_in_light(edit self, aim: Point, edges: [Edge], edit pass: Pass) fails FrameFull {
   proved require pass.coverage.tolerance == @tuning.tolerance and pass.start <= @samples.size
-  proved require @lights_corners(pass.start, edges, pass.coverage.corners)
-  claim @adds_only(old self, edges) and @lights_corners(pass.start, edges, pass.coverage.corners)
+  proved require @lights_ends(pass.start, edges, pass.coverage.ends)
+  claim @adds_only(old self, edges) and @lights_ends(pass.start, edges, pass.coverage.ends)
   claim pass.coverage.tolerance == @tuning.tolerance and pass.start == old pass.start
 
   sweep = @mirrors.sweep(@beam, aim)
@@ -299,14 +319,10 @@ fn Tracer.move_in_light(edit self, aim: Point, edges: [Edge], edit pass: Pass) f
   }
 
   pass.approaching = none
-  halfway = sweep.path[ticks_per_point / 2]
-  ahead = edges[pass.beam_edge + 1..pass.aim_edge + 1]
-  if ahead.find_last_where(edge => edge.progress(halfway) >= 0) is some(passed) {
-    pass.beam_edge += passed + 1
-  }
+  shown = pass.choose_edge(edges, sweep, @samples.last()?.color else dark, @tuning.tolerance)
 
   // The spacing should keep the beam this near, but the worst mirrors stray at any spacing.
-  edge = edges[pass.beam_edge]
+  edge = edges[shown]
   is_on_edge = keeps_to(sweep, edge, @tuning.tolerance)
   @emit(aim, if is_on_edge { edge.color } else { dark }, sweep)
   proof stays_lit(old self, self, pass.start, pass.start, edges, edges)
@@ -314,14 +330,51 @@ fn Tracer.move_in_light(edit self, aim: Point, edges: [Edge], edit pass: Pass) f
   // The interlock will darken a sample that stops.
   if is_on_edge and not stops(sweep, @min_speed) {
     prove @light()[@samples.size - 1] == Flash { sweep, color: edge.color }
-    prove every point: Point {
-      if comes_to(sweep, point, @tuning.tolerance) { @lights(pass.start, edges, point) }
+    prove every end: End {
+      if comes_to(sweep, end.point, @tuning.tolerance)
+          and suits(edge.color, end, @tuning.tolerance) {
+        @lights(pass.start, edges, end)
+      }
     }
 
-    pass.coverage.add_light(sweep, edges, pass.beam_edge)
+    pass.coverage.add_light(sweep, edges, shown)
   } else {
     pass.coverage.add_darkness(sweep, edges)
   }
+}
+
+// A sample takes the color of the edge that the beam is on halfway through it, which shifts each
+// change of color by the lag at that place. Returns that edge's index.
+//
+// Every sample could then land on the same color of a fine pattern, even on black. So if the color
+// would be the same as the `previous` sample's, an edge that was stepped over is shown instead.
+fn Pass.choose_edge(
+  edit self,
+  edges: [Edge],
+  sweep: Sweep,
+  previous: Color,
+  tolerance: Tolerance,
+) -> Size {
+  halfway = sweep.path[ticks_per_point / 2]
+  next = @beam_edge + 1
+  ahead = edges[next..@aim_edge + 1]
+  passed = ahead.find_last_where(edge => edge.progress(halfway) >= 0) else return @beam_edge
+  @beam_edge = next + passed
+
+  (skipped, color) = (ahead[..passed], ahead[passed].color)
+  if skipped.any(
+    edge => edge.color != previous
+      and edge.color != color
+      and edge.length > tolerance * fine_per_unit
+  ) {
+    @has_missed_color = true
+  }
+
+  if color != previous { return @beam_edge }
+  other = skipped.find_last_where(edge => edge.color != color) else return @beam_edge
+  if keeps_to(sweep, skipped[other], tolerance) { return next + other }
+  @has_missed_color = true
+  @beam_edge
 }
 
 fn keeps_to(sweep: Sweep, edge: Edge, tolerance: Tolerance) -> Bool {

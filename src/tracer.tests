@@ -32,13 +32,21 @@ test "sharper corners and slower mirrors get longer pauses" {
 }
 
 test "points are evenly spaced, however a line is divided" {
-  step = each(20, 300, 12_000)
-  line = polyline(List.filled_by(12_000 / step + 1, at => Point(at * step, 0)))
+  (step, shade_count) = each((20, 1), (20, 200), (300, 1), (12_000, 1))
+  colors = List.filled_by(shade_count, at => Color { ..red, green: u8(at) })
+  line = Stroke { colors, points: List.filled_by(12_000 / step + 1, at => Point(at * step, 0)) }
   aims = traced(matched_mirrors(1500, 100), [line])
     .filter(sample => sample.is_lit())
     .map(sample => sample.aim.x)
   spacing = tune(matched_mirrors(1500, 100), tolerance).spacing
   expect aims[..32] == List.filled_by(32, at => min(spacing * (at + 1), 12_000))
+}
+
+test "points are closer only if they'd step over a pattern's color" {
+  (dash, spacing) = each((191, 128), (300, 128), (400, 382))
+  line = Stroke { colors: [red, green], points: List.filled_by(60, at => Point(at * dash, 0)) }
+  aims = traced(matched_mirrors(1500, 100), [line]).map(sample => sample.aim.x)
+  expect aims[..20] == List.filled_by(20, at => spacing * (at + 1))
 }
 
 test "a color changes where it was drawn, long after the aim has passed" {

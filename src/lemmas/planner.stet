@@ -47,7 +47,7 @@ proof fn traced_leg_draws(
   prove showing.lights_only(stroke, leg)
   if edges.size > 0 and leg.outcome is not :broken {
     prove every end: End {
-      if pen.lights(leg.start, edges, end.point) { showing.lights(end, stroke, leg) }
+      if pen.lights(leg.start, edges, end) { showing.lights(end, stroke, leg) }
     }
   }
 }

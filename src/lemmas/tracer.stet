@@ -21,20 +21,21 @@ spec fn Tracer.has_traveled(self, before: Tracer, start: Int, point: Point, run_
     and every at in before.samples.size..start { @samples[at].color == dark }
 }
 
-// Whether the samples from `start` on light the first `count` of the edges' corners.
-spec fn Tracer.lights_corners(self, start: Int, edges: [Edge], count: Int) -> Bool {
-  edges.size > 0
-    and count <= edges.size + 1
-    and (count <= 0 or @lights(start, edges, edges[0].from))
-    and every at in 0..count - 1 { @lights(start, edges, edges[at].to) }
+// Whether the samples from `start` on light the first `count` of the edges' ends.
+spec fn Tracer.lights_ends(self, start: Int, edges: [Edge], count: Int) -> Bool {
+  edges.size > 0 and count <= 2 * edges.size and every at in 0..edges.size {
+    (2 * at >= count or @lights(start, edges, edges[at].first_end()))
+      and (2 * at + 1 >= count or @lights(start, edges, edges[at].last_end()))
+  }
 }
 
-pub spec fn Tracer.lights(self, start: Int, edges: [Edge], point: Point) -> Bool {
+pub spec fn Tracer.lights(self, start: Int, edges: [Edge], end: End) -> Bool {
   opaque
   any at in 0..@samples.size {
     flash = @light()[at]
     at >= start
-      and comes_to(flash.sweep, point, @tuning.tolerance)
+      and comes_to(flash.sweep, end.point, @tuning.tolerance)
+      and suits(flash.color, end, @tuning.tolerance)
       and keeps_moving(flash.sweep, @min_speed)
       and is_on_some(flash, edges, @tuning.tolerance)
   }
@@ -45,7 +46,7 @@ spec fn Tracer.is_in_pass(self, before: Tracer, edges: [Edge], pass: Pass) -> Bo
   @adds_only(before, edges)
     and pass.start == before.samples.size
     and pass.coverage.tolerance == @tuning.tolerance
-    and @lights_corners(pass.start, edges, pass.coverage.corners)
+    and @lights_ends(pass.start, edges, pass.coverage.ends)
 }
 
 // A point that's lit stays lit when there are more samples, and more edges.
@@ -58,7 +59,7 @@ proof fn stays_lit(
   all: [Edge],
 ) {
   require after.continues(before), earlier <= start, every edge in few { all.has(edge) }
-  claim every point: Point {
-    if before.lights(start, few, point) { after.lights(earlier, all, point) }
+  claim every end: End {
+    if before.lights(start, few, end) { after.lights(earlier, all, end) }
   }
 }
