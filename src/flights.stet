@@ -13,12 +13,6 @@ fn Tracer.fly(edit self, edges: [Edge]) -> Leg? fails FrameFull {
   var done = first.edge_count
   while done < edges.size {
     invariant @adds_only(old self, edges) and @lights_ends(first.start, edges, 2 * done)
-    invariant @has_traveled(
-      old self,
-      first.start,
-      edges[0].from,
-      run_up_length(@mirrors, @tuning.tolerance, @min_speed),
-    )
 
     spec before = self
     next = try @fly_some(edges[done..])

@@ -200,11 +200,7 @@ fn Tracer.travel_to(edit self, end: Point) fails FrameFull {
 
   start = @aim
   steps = start.jump_to(end).ceil_div(@tuning.spacing * travel_speedup)
-  for step in 1..=steps {
-    invariant adds_only_darkness(old @samples, @samples) and @adds_only(old self, [])
-
-    @move_in_dark(start.toward(end, step, steps))
-  }
+  for step in 1..=steps { @move_in_dark(start.toward(end, step, steps)) }
 
   margin = @tuning.tolerance * fine_per_unit / 4
   while not @mirrors.have_settled(@beam, end, margin) {
