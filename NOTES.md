@@ -7,6 +7,13 @@
   under the show's `min_speed`.
 - Should a stroke that the mirrors can't light whole be dropped? The spec only drops strokes from
   crowded frames, so for now it's drawn with its gaps, and reported.
+- Should the report name a stroke that's dark because it runs close beside a slanted or round area?
+  The margin can be up to about three quarters of the tolerance. For now its points are only counted
+  as forbidden. A narrower margin would light more of it, nearer to the area.
+- Should a stroke with no length be refused or reported? A dot can't be lit, since the beam would have
+  stopped. For now it counts as kept.
+- Should every edge get its own color, however short? That would take a point for each edge of a
+  fade, so for now one that's no longer than the tolerance may get a neighbor's, though never just black.
 
 ## Rules that must always hold
 1. The beam is dark wherever it really is in a forbidden area, even if it only overshot into it.

@@ -104,7 +104,8 @@ These are about the finished frame, and take the simulated mirrors as the truth 
 
 - The simulated mirrors behave like a textbook's spring, and come to rest.
 - Strokes are marked as having gaps only in the cases above, and those are still traced from end to end.
-- The light covers the edges between their ends, and both colors of a fine pattern show.
+- The light covers the edges between their ends, and a fine pattern isn't drawn in just one color.
+- A polygon that isn't convex is refused. The proof that areas stay dark relies on that.
 - The interlock doesn't find an area in the way of a beam that's far from it.
 - A stroke isn't dropped when there's room for it, within the limits in NOTES.md.
 - The order of the strokes, reading a show, the stream's headers, the report and the previews.
