@@ -13,7 +13,7 @@
 - Should a stroke with no length be refused or reported? A dot can't be lit, since the beam would have
   stopped. For now it counts as kept.
 - Should every edge get its own color, however short? That would take a point for each edge of a
-  fade, so for now one that's no longer than the tolerance may get a neighbor's, though never just black.
+  fade, so for now one that's no longer than the tolerance may get a neighbor's instead.
 
 ## Rules that must always hold
 1. The beam is dark wherever it really is in a forbidden area, even if it only overshot into it.

@@ -173,9 +173,12 @@ test "dashes that are in step with the spacing are lit all along the line" {
   // A pause ends the light 64 units early, so only a flight can reach a last dash of 20.
   expect plan.legs.map(leg => leg.outcome) == [if dash == 20 { :flown } else { :paused }]
 
-  red_light = play(pair, plan.frame.samples).filter(glow => glow.color == red)
-  dashes = points.chunks(2).map(ends => Stroke { colors: [red], points: ends })
-  expect unlit_place(red_light, dashes, 256) == none
+  light = play(pair, plan.frame.samples)
+  for turn, color in [red, other] {
+    dashes = points[turn..points.size - turn].chunks(2)
+      .map(ends => Stroke { colors: [color], points: ends })
+    expect unlit_place(light.filter(glow => glow.color == color), dashes, 256) == none
+  }
 }
 
 test "any pattern of colors is lit all along its line" (seed: u32) {
