@@ -1,19 +1,10 @@
 # Notes
 
 ## Open questions
-- Should a stroke that's too long for a frame, even alone, take every less important stroke with
-  it? The spec says that strokes are lost "beginning with the least important", so for now it does.
-- How slow is "stopped moving"? A settling mirror creeps for a long time, so for now it's anything
-  under the show's `min_speed`.
-- Should a stroke that the mirrors can't light whole be dropped? The spec only drops strokes from
-  crowded frames, so for now it's drawn with its gaps, and reported.
-- Should the report name a stroke that's dark because it runs close beside a slanted or round area?
-  The margin can be up to about three quarters of the tolerance. For now its points are only counted
-  as forbidden. A narrower margin would light more of it, nearer to the area.
-- Should a stroke with no length be refused or reported? A dot can't be lit, since the beam would have
-  stopped. For now it counts as kept.
-- Should every edge get its own color, however short? That would take a point for each edge of a
-  fade, so for now one that's no longer than the tolerance may get a neighbor's instead.
+- Should a `stroke-opacity` or `fill-opacity` of 0 hide that color? The ticket names only `opacity`, so
+  for now they're skipped like other attributes, and the shape is drawn.
+- Should `transform-origin` be refused? It moves a shape in a browser, but the ticket says to skip
+  other attributes, so for now it's skipped.
 
 ## Rules that must always hold
 1. The beam is dark wherever it really is in a forbidden area, even if it only overshot into it.
@@ -25,10 +16,16 @@
 7. All light is within the tolerance of an edge of its own color.
 8. Away from the forbidden areas, every edge of a kept stroke that isn't black has light within the
    tolerance, or else the report names the stroke. An edge that's longer than that has its own color.
-9. All of this still holds when frames are repeated, or played in another order.
+9. A shape is kept or dropped whole, and travel between its pieces is never lit.
+10. All of a shape's light is within nine eighths of the tolerance of its true outline inside the
+    `viewBox`.
+11. All of this holds for artwork as it does for a show's strokes, and still holds when frames are
+    repeated, or played in another order.
 
 ## Other rules
 - An area includes its border.
+- A stroke that runs close beside a slanted or round area may be dark, up to about three quarters of
+  the tolerance away. Its points are counted as forbidden, and the report doesn't name it.
 - A color lasts for a whole point, so a point is dark if any part of it would be a hazard. The test
   for areas uses the upright box around the beam's path in that point, so it errs toward dark.
 - If the tolerance makes the spacing less than `min_speed`, strokes are darkened as stopped.
@@ -40,6 +37,7 @@
 - The mirrors have end stops at the edges of the field, so the beam never leaves it.
 - Leaving the center and parking there count toward a frame's points. Spare points are dark, and
   spent parked.
+- A stroke that's too long for a frame, even alone, takes every less important stroke with it.
 - Of two equally important strokes, the later one in the file is dropped first.
 - A crowded frame keeps a number of strokes such that the next one wouldn't fit. It's found by
   bisection, so a larger number that fits only by a luckier order may be missed.
@@ -48,8 +46,32 @@
 - If the usual spacing would step over an edge that's longer than the tolerance and lose its color, or
   would miss a dash between two points of the same color, the whole stroke or flight is drawn at half
   the tolerance, or twice `min_speed` if that's more. That takes up to three times the points.
+- An edge that's no longer than the tolerance may get a neighbor's color.
 - There are no dots: a stroke with no length counts as kept, but draws nothing. Details that are
   smaller than the tolerance may be lost too.
 - A show with an unknown field is refused.
 - Control characters and direction marks in a stroke's name are escaped or replaced in the report.
-- An output file is replaced whole or not at all, and can't be the show itself.
+- An output file is replaced whole or not at all, and can't be the show or one of the SVG files.
+
+### Artwork
+- A shape's pieces are ordered like separate strokes, so other strokes may be drawn between them.
+- A closed outline that the border cuts becomes open pieces, and isn't also split at its first point.
+- Outlines are cut before they're rounded. Anything within a thousandth of a unit of the border is on
+  it, and halves round away from the center. A shape that rounds to one point is a stroke with no length.
+- A child with `visibility="visible"` shows in a group whose `visibility` hides it. Nothing undoes a
+  group's `display` or `opacity`.
+- A transform that flattens a shape, such as `scale(1,0)`, hides it. One on the root acts like a
+  group's. One in `style` wins, and may use `px` and `deg`.
+- A hidden shape's geometry isn't read. A black one's is, but it may use any unit, as a backdrop with
+  `width="100%"` does.
+- A size or radius of 0 leaves a shape out, and a negative one is refused. A missing `rx` or `ry` is
+  the same as the other.
+- `inherit` is read. `currentColor`, and `rgb` with percentages or numbers over 255, can't be.
+- A prefix that's bound to SVG's namespace isn't an editor's, so `svg:path` is a path.
+- A shape that's inside anything but groups is refused, unless it's hidden or skipped.
+- A `style` element is refused even where it's hidden, and so is an `xml-stylesheet` instruction.
+- A shape is refused if it's so large that floating point can't place it to within a unit. That takes
+  over a billion times the size of the `viewBox`.
+- A file is UTF-8, UTF-16 with a byte-order mark, or ISO-8859-1 if it says so. An entity from the
+  doctype may be used if it's plain text. Other files are never read.
+- Too many frames in all, or none, is a mistake in the show, and exits with 1.
