@@ -2,7 +2,7 @@ import ./areas { Rectangle }
 import ./field { Point }
 import ./fixtures { green, matched_mirrors, red }
 import ./planner { Planner }
-import ./strokes { Stroke }
+import ./strokes { Piece }
 import ./tuning
 
 // A picture of 64 pixels a side. It has a line along row 15, which is red on the left and green on
@@ -11,8 +11,9 @@ fn picture(has_overlay: Bool) -> List<u8> {
   corner = Area.rectangle(Rectangle { from: Point(16_384, 0), to: Point(32_767, 32_767) })
   projector = Projector { mirrors: matched_mirrors(2000, 70), forbidden: [corner], min_speed: 4 }
   bench = Planner { projector, tuning: tuning.tune(projector.mirrors, 256), frame_size: 500 }
-  line = Stroke { colors: [red, green], points: [-30_000, 0, 30_000].map(x => Point(x, 16_896)) }
-  Camera(projector, bench.tuning.spacing, 64, has_overlay).photograph(bench.plan([line]).frame)
+  line = Piece { colors: [red, green], points: [-30_000, 0, 30_000].map(x => Point(x, 16_896)) }
+  Camera(projector, bench.tuning.spacing, 64, has_overlay)
+    .photograph(bench.plan(fixtures.strokes_of([line])).frame)
 }
 
 fn pixel(pixels: [u8], column: Int, row: Int) -> Color {

@@ -4,7 +4,7 @@ import random
 import ./field { Point }
 import ./mirrors { DampingPercent, Hertz, Mirror, Mirrors, Response }
 import ./samples { Color, dark }
-import ./strokes { Stroke }
+import ./strokes { Piece, Stroke }
 
 pub const points_per_second = 30_000
 
@@ -32,13 +32,11 @@ pub const red = Color { red: 255, green: 0, blue: 0 }
 pub const green = Color { red: 0, green: 255, blue: 0 }
 pub const blue = Color { red: 0, green: 0, blue: 255 }
 
-pub fn polyline(take points: List<Point>) -> Stroke {
-  Stroke { colors: [red, green, blue], points }
-}
+pub fn polyline(take points: List<Point>) -> Piece { Piece { colors: [red, green, blue], points } }
 
 // A random walk, which may be a jagged scribble, a wavy line or a coil. Its edges may be much
 // shorter than the tolerance, or much longer.
-pub fn scribble(edit rng: random.Rng, tolerance: Int = 256) -> Stroke {
+pub fn scribble(edit rng: random.Rng, tolerance: Int = 256) -> Piece {
   longest = F64(log_between(edit rng, tolerance / 9, 24 * tolerance))
   (curl, wobble) = (rng.float().powi(3), tau * rng.float().powi(3))
   var points = List<Point>(), x = 0.0, y = 0.0, heading = tau * rng.float()
@@ -49,12 +47,12 @@ pub fn scribble(edit rng: random.Rng, tolerance: Int = 256) -> Stroke {
     points.push(Point(x.to_int_clamped(-32_768, 32_767), y.to_int_clamped(-32_768, 32_767)))
   }
 
-  Stroke { ..polyline(points), closed: rng.chance(0.25) }
+  Piece { ..polyline(points), closed: rng.chance(0.25) }
 }
 
 // A line or a gentle arc with a repeating pattern of colors, some of which may be black. Half of
 // the patterns are in step with the spacing.
-pub fn dashed_line(edit rng: random.Rng, spacing: Int) -> Stroke {
+pub fn dashed_line(edit rng: random.Rng, spacing: Int) -> Piece {
   var colors = List<Color>(), shares = List<F64>()
   for _ in 0..rng.between(2, 4) {
     colors.push([red, green, blue, dark, dark][rng.below(5)])
@@ -71,7 +69,7 @@ pub fn dashed_line(edit rng: random.Rng, spacing: Int) -> Stroke {
     (x, y, heading) = (x + length * heading.cos(), y + length * heading.sin(), heading + curl)
   }
 
-  Stroke { colors, points }
+  Piece { colors, points }
 }
 
 // Small open and closed strokes all over the field. Many have the same importance.
@@ -86,13 +84,20 @@ pub fn scattered_strokes(seed: Int, count: Int) -> List<Stroke> {
 
     drawing.push(Stroke {
       importance: rng.between(-2, 2),
-      colors: [red],
-      closed: rng.chance(0.5),
-      points,
+      pieces: [Piece { colors: [red], closed: rng.chance(0.5), points }],
     })
   }
 
   drawing
+}
+
+pub fn scattered_pieces(seed: Int, count: Int) -> List<Piece> {
+  scattered_strokes(seed, count).flat_map(stroke => stroke.pieces)
+}
+
+// A drawing in which each piece is a stroke.
+pub fn strokes_of(pieces: [Piece]) -> List<Stroke> {
+  pieces.map(piece => Stroke { pieces: [piece] })
 }
 
 // A show that has every kind of area, and a crowded second frame.

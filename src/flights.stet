@@ -1,8 +1,8 @@
-// Draws a stroke that pauses would leave gaps in. A flight takes a run-up in the dark, and its aim
+// Draws a piece that pauses would leave gaps in. A flight takes a run-up in the dark, and its aim
 // runs on past its last edge, so the beam is at speed at both ends.
 part of tracer
 
-// Draws a stroke in as many flights as it takes. Returns none if some edge has a gap even when it's
+// Draws a piece in as many flights as it takes. Returns none if some edge has a gap even when it's
 // flown alone, as it may when the field's border leaves no room for a run-up.
 fn Tracer.fly(edit self, edges: [Edge]) -> Leg? fails FrameFull {
   require not edges.is_empty()

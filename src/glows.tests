@@ -1,9 +1,9 @@
-// Compares the light of some samples with a drawing. It works in floating point from the strokes'
+// Compares the light of some samples with a drawing. It works in floating point from the pieces'
 // own points, so it shares no geometry with the code that it judges.
 import ./field { Point }
 import ./mirrors { Mirrors, parked }
 import ./samples { Color, Sample, dark }
-import ./strokes { Stroke }
+import ./strokes { Piece }
 
 // Where the beam is, in units, at one tick of a lit sample.
 pub data Glow { x: F64, y: F64, color: Color }
@@ -32,13 +32,13 @@ fn Glow.distance_to(self, from: Point, to: Point) -> F64 {
 
 data Line { from: Point, to: Point, color: Color }
 
-fn lines_of(drawing: [Stroke]) -> List<Line> {
+fn lines_of(pieces: [Piece]) -> List<Line> {
   var lines = List<Line>()
-  for stroke in drawing {
-    var points = copy stroke.points[..]
-    if stroke.closed { points.push(points[0]) }
+  for piece in pieces {
+    var points = copy piece.points[..]
+    if piece.closed { points.push(points[0]) }
     for at in 0..points.size - 1 {
-      color = stroke.colors[at % stroke.colors.size]
+      color = piece.colors[at % piece.colors.size]
       lines.push(Line { from: points[at], to: points[at + 1], color })
     }
   }
@@ -47,8 +47,8 @@ fn lines_of(drawing: [Stroke]) -> List<Line> {
 }
 
 // The first light that isn't within the tolerance of an edge of its own color.
-pub fn stray_glow(light: [Glow], drawing: [Stroke], tolerance: Int) -> Glow? {
-  lines = lines_of(drawing)
+pub fn stray_glow(light: [Glow], pieces: [Piece], tolerance: Int) -> Glow? {
+  lines = lines_of(pieces)
   var latest = 0
   for glow in light {
     latest = find_from(lines, latest, line => {
@@ -61,9 +61,9 @@ pub fn stray_glow(light: [Glow], drawing: [Stroke], tolerance: Int) -> Glow? {
 
 // The first corner, or place along an edge, that has no light within the tolerance. A black edge
 // needs none, and one that's longer than the tolerance needs its own color.
-pub fn unlit_place(light: [Glow], drawing: [Stroke], tolerance: Int) -> Point? {
+pub fn unlit_place(light: [Glow], pieces: [Piece], tolerance: Int) -> Point? {
   var latest = 0
-  for Line { from, to, color } in lines_of(drawing).filter(line => line.color != dark) {
+  for Line { from, to, color } in lines_of(pieces).filter(line => line.color != dark) {
     (across, up) = (to.x - from.x, to.y - from.y)
     is_short = across * across + up * up <= tolerance * tolerance
     steps = (2 * (across.abs() + up.abs())).ceil_div(tolerance)

@@ -34,7 +34,7 @@ type Failure = bad_show(Text) | bad_arguments(Text) | write_failed(Text) | close
 
 fn load(file: cli.File) -> Show {
   source = io.read(file.path()) catch e { fail Failure.bad_arguments("{e}") }
-  shows.parse(source) catch e { fail Failure.bad_show("{file.text()}: {e}") }
+  shows.parse(source).into_show() catch e { fail Failure.bad_show("{file.text()}: {e}") }
 }
 
 // A file is replaced whole or not at all, so a projector never gets part of a show.
@@ -58,7 +58,7 @@ fn print(text: Str) {
 
 // Passes each frame's plan to `handle`, and returns the report on all of them.
 fn plan_show<E>(show: Show, handle: fn(Int, Plan) fails E) -> Text {
-  bench = show.planner()
+  bench = show.planner
   var text = "points are {bench.tuning.spacing} units apart"
   shows.map_frames(
     show.frames,

@@ -1,34 +1,34 @@
-// Finds the nearest way into a stroke that hasn't been visited yet, with a k-d tree.
+// Finds the nearest way into a piece that hasn't been visited yet, with a k-d tree.
 import ./field { Point }
 
-// One of a stroke's entries, and where it is.
-pub data Door { stroke: Int, entry: Int, point: Point }
+// One of a piece's entries, and where it is.
+pub data Door { piece: Int, entry: Int, point: Point }
 
 // The tree has no pointers: the root of a slice is its middle node, and its halves are the
-// branches. `is_spent` is set when a search finds that every stroke in that slice has been visited.
+// branches. `is_spent` is set when a search finds that every piece in that slice has been visited.
 type Node { door: Door, splits_x: Bool = true, is_spent: Bool = false }
 
 pub type Doors { nodes: List<Node>, pub readonly is_visited: List<Bool> }
 
 type Nearest { door: Door? = none, jump: Int = Int.max_value() }
 
-pub fn Doors.new(doors: [Door], stroke_count: Size) -> Doors {
+pub fn Doors.new(doors: [Door], piece_count: Size) -> Doors {
   var nodes = doors.map(door => Node { door })
   build(edit nodes)
-  Doors { nodes, is_visited: List.filled(stroke_count, false) }
+  Doors { nodes, is_visited: List.filled(piece_count, false) }
 }
 
-// Returns the nearest door, and closes all of its stroke's doors.
+// Returns the nearest door, and closes all of its piece's doors.
 pub fn Doors.visit_nearest(edit self, from: Point) -> Door? {
   claim if result is some(door) {
-    (old @is_visited).get(door.stroke) == false
-      and @is_visited == (old @is_visited).with_item_at(door.stroke, true)
+    (old @is_visited).get(door.piece) == false
+      and @is_visited == (old @is_visited).with_item_at(door.piece, true)
   }
 
   var nearest = Nearest {}
   search(edit @nodes, @is_visited, from, 0, edit nearest)
   door = try nearest.door
-  @is_visited[door.stroke] = true
+  @is_visited[door.piece] = true
   door
 }
 
@@ -65,12 +65,12 @@ fn search(
   edit nearest: Nearest,
 ) {
   claim nearest.door == old nearest.door
-    or (nearest.door is some(door) and is_visited.get(door.stroke) == false)
+    or (nearest.door is some(door) and is_visited.get(door.piece) == false)
 
   if least_jump >= nearest.jump or is_spent(nodes) { return }
   middle = nodes.size / 2
   root = nodes[middle]
-  is_open = not is_visited[root.door.stroke]
+  is_open = not is_visited[root.door.piece]
   jump = from.jump_to(root.door.point)
   if is_open and jump < nearest.jump { nearest = Nearest { door: root.door, jump } }
 

@@ -6,7 +6,7 @@ import ./fidelity { Showing, is_dark_between }
 import ./interlock { Frame, Projector, beam_after }
 import ./mirrors { parked }
 import ./samples { Sample, dark }
-import ./strokes { Stroke }
+import ./strokes { Piece, Stroke }
 import ./tracer { FrameFull, Leg, Tracer, max_capacity }
 import ./tuning { Tuning }
 import ./field
@@ -21,10 +21,11 @@ pub type FrameSize = Int where 1 <= it <= max_capacity
 pub data Planner { projector: Projector, tuning: Tuning, frame_size: FrameSize }
 
 // `kept` and `dropped` are indexes into the drawing, with the most important first. `legs` has one
-// for each of `kept`. `needed` is the number of points before the frame was padded.
+// for each piece of each of `kept`, in that order. `needed` is the number of points before the
+// frame was padded.
 pub data Plan { frame: Frame, kept: List<Int>, legs: List<Leg>, dropped: List<Int>, needed: Size }
 
-// The samples that draw some strokes, and each stroke's leg.
+// The samples that draw some pieces, and each piece's leg.
 data Tracing { samples: List<Sample> = [], legs: List<Leg> = [] }
 
 pub fn Planner.plan(self, drawing: [Stroke]) -> Plan {
@@ -36,36 +37,49 @@ pub fn Planner.plan(self, drawing: [Stroke]) -> Plan {
     every dropped in result.dropped { drawing[dropped].importance <= drawing[kept].importance }
   }
 
-  // Each kept stroke is drawn in its own leg. Nothing else is lit, so travel and dropped strokes
-  // aren't.
-  claim result.legs.size == result.kept.size and every at in 0..result.kept.size {
-    @showing(result.frame.samples).draws(drawing[result.kept[at]], result.legs[at])
+  // Every piece of every kept stroke is drawn in its own leg. Nothing else is lit, so travel and
+  // dropped strokes aren't.
+  claim result.legs.size == all_pieces(drawing, result.kept).size
+  claim every at, piece in all_pieces(drawing, result.kept) {
+    @showing(result.frame.samples).draws(piece, result.legs[at])
   }
 
   claim is_dark_between(result.frame.samples, result.legs)
 
   ranking = rank(drawing)
-  ranked = ranking.map(index => drawing[index])
-  Tracing { samples: traced, legs } = @trace_most(ranked)
+  (count, Tracing { samples: traced, legs }) = @trace_most(drawing, ranking)
+  spec pieces = all_pieces(drawing, ranking[..count])
   padding = List.filled(@frame_size - traced.size, Sample { aim: field.center, color: dark })
   spec padded = traced + padding
   frame = @projector.make_safe(traced + padding) else panic("a traced frame parks the mirrors")
-  proof darkness_changes_nothing(self, traced, padded, legs, ranked)
-  prove every at in 0..legs.size { @showing(frame.samples).draws(ranked[at], legs[at]) } by {
-    interlock_spares_leg(self, padded, frame.samples, ranked[at], legs[at])
+  proof darkness_changes_nothing(self, traced, padded, legs, pieces)
+  prove every at in 0..legs.size { @showing(frame.samples).draws(pieces[at], legs[at]) } by {
+    interlock_spares_leg(self, padded, frame.samples, pieces[at], legs[at])
   }
 
-  Plan {
-    frame,
-    kept: ranking[..legs.size],
-    legs,
-    dropped: ranking[legs.size..],
-    needed: traced.size,
-  }
+  Plan { frame, kept: ranking[..count], legs, dropped: ranking[count..], needed: traced.size }
 }
 
 pub spec fn Planner.showing(self, played: [Sample]) -> Showing {
   Showing { projector: @projector, tolerance: @tuning.tolerance, played }
+}
+
+pub spec fn all_pieces(drawing: [Stroke], indexes: [Int]) -> [Piece] {
+  last = indexes.last() else return []
+  all_pieces(drawing, indexes[..indexes.size - 1]) + (drawing.get(last)?.pieces else [])
+}
+
+fn gather_pieces(drawing: [Stroke], indexes: [Int]) -> List<Piece> {
+  claim result == all_pieces(drawing, indexes)
+
+  var pieces = List<Piece>()
+  for at, index in indexes {
+    invariant pieces == all_pieces(drawing, indexes[..at])
+
+    pieces.extend(drawing[index].pieces)
+  }
+
+  pieces
 }
 
 // The strokes' indexes, with the most important first. Of two equals, the earlier one comes first.
@@ -81,63 +95,62 @@ fn rank(drawing: [Stroke]) -> List<Int> {
   List.filled_by(drawing.size, index => index).sorted_by(index => -i128(drawing[index].importance))
 }
 
-// Traces as many of the leading strokes as fit, such that one more wouldn't.
+// Traces as many of the leading strokes as fit, such that one more wouldn't, and counts them.
 // Each try is ordered afresh, since losing a stroke changes the best way around the others.
-fn Planner.trace_most(self, ranked: [Stroke]) -> Tracing {
-  claim @is_drawn(result.samples, result.legs, ranked)
+fn Planner.trace_most(self, drawing: [Stroke], ranking: [Int]) -> (Size, Tracing) {
+  claim result.0 <= ranking.size
+    and @is_drawn(result.1.samples, result.1.legs, all_pieces(drawing, ranking[..result.0]))
 
-  var fitting = 0, traced = Tracing {}, too_many = ranked.size + 1
-  var count = min(ranked.size, first_try)
+  var fitting = 0, traced = Tracing {}, too_many = ranking.size + 1
+  var count = min(ranking.size, first_try)
   while count > fitting {
-    if @try_tracing(ranked[..count]) is some(more) {
+    if @try_tracing(gather_pieces(drawing, ranking[..count])) is some(more) {
       (fitting, traced) = (count, more)
     } else {
       too_many = count
     }
 
     // Double the count until it's too many, and then bisect.
-    count = if too_many > ranked.size {
-      min(2 * count, ranked.size)
+    count = if too_many > ranking.size {
+      min(2 * count, ranking.size)
     } else {
       (fitting + too_many) / 2
     }
   }
 
-  traced
+  (fitting, traced)
 }
 
-fn Planner.try_tracing(self, drawing: [Stroke]) -> Tracing? {
-  claim if result is some(traced) {
-    traced.legs.size == drawing.size and @is_drawn(traced.samples, traced.legs, drawing)
-  }
+fn Planner.try_tracing(self, pieces: [Piece]) -> Tracing? {
+  claim if result is some(traced) { @is_drawn(traced.samples, traced.legs, pieces) }
 
   var pen = Tracer(@projector.mirrors, @tuning, @projector.min_speed, @frame_size)
-  var legs = List.filled(drawing.size, Leg {})
-  visits = tour.order(drawing)
+  var legs = List.filled(pieces.size, Leg {})
+  visits = tour.order(pieces)
   for at, visit in visits {
-    invariant @owns(pen) and legs.size == drawing.size and is_dark_between(pen.samples, legs)
-    invariant every later in at..visits.size { legs[visits[later].stroke] == Leg {} }
+    invariant @owns(pen) and legs.size == pieces.size and is_dark_between(pen.samples, legs)
+    invariant every later in at..visits.size { legs[visits[later].piece] == Leg {} }
     invariant every done in visits[..at] {
-      @showing(pen.samples).draws(drawing[done.stroke], legs[done.stroke])
+      @showing(pen.samples).draws(pieces[done.piece], legs[done.piece])
     }
 
     spec before = pen
-    edges = drawing[visit.stroke].edges_from(visit.entry)
+    edges = pieces[visit.piece].edges_from(visit.entry)
     leg = pen.trace(edges) catch FrameFull(_) { return none }
-    proof traced_leg_draws(self, before, pen, drawing[visit.stroke], visit.entry, edges, leg)
+    proof traced_leg_draws(self, before, pen, pieces[visit.piece], visit.entry, edges, leg)
     prove every done in visits[..at] {
-      @showing(pen.samples).draws(drawing[done.stroke], legs[done.stroke])
+      @showing(pen.samples).draws(pieces[done.piece], legs[done.piece])
     } by {
-      stays_drawn(self, before.samples, pen.samples, drawing[done.stroke], legs[done.stroke])
+      stays_drawn(self, before.samples, pen.samples, pieces[done.piece], legs[done.piece])
     }
 
-    legs[visit.stroke] = leg
+    legs[visit.piece] = leg
   }
 
   spec drawn = pen.samples
   traced = pen.finish() catch FrameFull(_) { return none }
 
   // Parking is dark, so it spoils none of the legs.
-  proof darkness_changes_nothing(self, drawn, traced, legs, drawing)
+  proof darkness_changes_nothing(self, drawn, traced, legs, pieces)
   Tracing { samples: traced, legs }
 }

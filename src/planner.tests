@@ -3,7 +3,7 @@ import ./areas { Circle }
 import ./field { Point }
 import ./fixtures {
   dashed_line, green, log_between, matched_mirrors, mirror, polyline, random_mirrors, red,
-  scattered_strokes, scribble,
+  scattered_pieces, scattered_strokes, scribble, strokes_of,
 }
 import ./glows { play, stray_glow, unlit_place }
 import ./interlock { Speed }
@@ -24,7 +24,8 @@ fn planner(
 }
 
 fn line(importance: Int) -> Stroke {
-  Stroke { importance, colors: [red], points: [Point(-20_000, 0), Point(20_000, 0)] }
+  piece = Piece { colors: [red], points: [Point(-20_000, 0), Point(20_000, 0)] }
+  Stroke { importance, pieces: [piece] }
 }
 
 fn on_circle(radius: F64, degrees: Int) -> Point {
@@ -49,7 +50,7 @@ test "a frame that's one point short loses a whole stroke" {
 }
 
 test "a stroke that can never fit takes the less important ones with it" {
-  speck = Stroke { colors: [red], points: [Point(0, 0), Point(500, 0)] }
+  speck = Stroke { pieces: [polyline([Point(0, 0), Point(500, 0)])] }
   expect planner(60).plan([speck]).kept == [0]
   expect planner(60).plan([line(1), speck]).kept.is_empty()
 }
@@ -62,7 +63,7 @@ test "just the kept strokes are lit, one after another" (seed: u32, frame_size: 
   // Each stroke has its index in its color.
   var drawing = scattered_strokes(seed, 20)
   for index, edit stroke in drawing {
-    stroke.colors = [Color { red: 255, green: 0, blue: u8(index) }]
+    stroke.pieces[0].colors = [Color { red: 255, green: 0, blue: u8(index) }]
   }
 
   plan = planner(frame_size).plan(drawing)
@@ -92,40 +93,60 @@ test "a line through a forbidden circle is dark only near it" {
 }
 
 test "a frame can keep more strokes than are tried at first" {
-  dots =
-    List.filled(first_try + 100, Stroke { colors: [red], points: [field.center, field.center] })
+  dots = List.filled(first_try + 100, Stroke { pieces: [polyline([field.center, field.center])] })
   expect planner(10).plan(dots).dropped.is_empty()
   expect planner(10).plan(dots + [line(0)]).dropped == [dots.size]
 }
 
 test "a loop that's shorter than the spacing is still lit" {
-  speck = Stroke {
+  speck = Piece {
     colors: [red],
     closed: true,
     points: each([Point(26_699, -4950), Point(26_665, -4763)], [field.center, Point(100, 0)]),
   }
 
-  expect planner(200).plan([speck]).frame.samples.count(sample => sample.is_lit()) >= 3
+  expect planner(200).plan(strokes_of([speck])).frame.samples.count(sample => sample.is_lit()) >= 3
 }
 
 // The finished frame lights all of each kept stroke, and nothing else.
 fn expect_faithful(bench: Planner, drawing: [Stroke]) -> Plan {
   plan = bench.plan(drawing)
-  kept = plan.kept.map(index => drawing[index])
+  kept = plan.kept.flat_map(index => drawing[index].pieces)
   light = play(bench.projector.mirrors, plan.frame.samples)
   expect stray_glow(light, kept, bench.tuning.tolerance) == none
   expect unlit_place(light, kept, bench.tuning.tolerance) == none
   plan
 }
 
-fn has_room_to_fly(bench: Planner, stroke: Stroke) -> Bool {
+fn has_room_to_fly(bench: Planner, piece: Piece) -> Bool {
   Projector { mirrors: pair, min_speed, .. } = bench.projector
   room = 32_767 - bench.tuning.tolerance - 4 * min_speed * pair.response_time()
-  stroke.points.all(point => point.jump_to(field.center) <= room)
+  piece.points.all(point => point.jump_to(field.center) <= room)
 }
 
 test "a crowded frame draws its kept strokes whole" (seed: u32, frame_size: SmallFrame) {
   _ = expect_faithful(planner(frame_size), scattered_strokes(seed, 20))
+}
+
+test "a stroke's pieces are all drawn or all dropped" (seed: u32, frame_size: SmallFrame) {
+  drawing = List.filled_by(6, at => {
+    Stroke { importance: at % 2, pieces: scattered_pieces(Int(seed) + at, 1 + at % 4) }
+  })
+
+  plan = expect_faithful(planner(frame_size), drawing)
+  if plan.dropped.first() is some(next) {
+    one_more = (plan.kept + [next]).map(index => drawing[index])
+    expect planner(3000).plan(one_more).needed > frame_size
+  }
+}
+
+test "a frame that's one point short loses every piece of a stroke" {
+  rails = Stroke { pieces: [0, 2000].map(y => polyline([Point(0, y), Point(5000, y)])) }
+  whole = expect_faithful(planner(1000), [rails])
+  expect whole.kept == [0] and whole.legs.size == 2
+
+  short = planner(whole.needed - 1).plan([rails])
+  expect short.dropped == [0] and not short.frame.samples.any(sample => sample.is_lit())
 }
 
 test "a stroke of thousands of edges is drawn whole, or not at all" {
@@ -137,15 +158,17 @@ test "a stroke of thousands of edges is drawn whole, or not at all" {
 
   spiral.closed = each(false, true)
   if each(false, true) { spiral.points.reverse() }
-  plan = expect_faithful(planner(5000), [spiral])
+  plan = expect_faithful(planner(5000), strokes_of([spiral]))
   expect plan.kept == [0]
-  expect not planner(plan.needed - 1).plan([spiral]).frame.samples.any(sample => sample.is_lit())
+  expect not planner(plan.needed - 1)
+    .plan(strokes_of([spiral])).frame.samples
+    .any(sample => sample.is_lit())
 }
 
 test "a shallow line stays within the finest tolerance" {
   bench = planner(2000, matched_mirrors(400, 100), 16)
   drawing = [polyline([field.center, Point(10_000, 590)])]
-  light = play(bench.projector.mirrors, bench.plan(drawing).frame.samples)
+  light = play(bench.projector.mirrors, bench.plan(strokes_of(drawing)).frame.samples)
   expect not light.is_empty()
   expect stray_glow(light, drawing, 16) == none
 }
@@ -154,7 +177,7 @@ test "no light strays and no gap goes unreported, at any tolerance and on any mi
   var rng = random.new(seed)
   (pair, tolerance) = (random_mirrors(edit rng), log_between(edit rng, 16, 32_767))
   drawing = [scribble(edit rng, tolerance), scribble(edit rng, tolerance)]
-  plan = planner(65_535, pair, tolerance, log_between(edit rng, 1, 64)).plan(drawing)
+  plan = planner(65_535, pair, tolerance, log_between(edit rng, 1, 64)).plan(strokes_of(drawing))
   kept = plan.kept.map(index => drawing[index])
   light = play(pair, plan.frame.samples)
   expect stray_glow(light, kept, tolerance) == none
@@ -168,7 +191,7 @@ test "dashes that are in step with the spacing are lit all along the line" {
   pair = matched_mirrors(2000, 100)
   (dash, other) = each((191, dark), (191, green), (300, green), (20, dark))
   points = List.filled_by(200, at => Point(at / 2 * 381 + at % 2 * dash - 20_000, 0))
-  plan = planner(2000, pair).plan([Stroke { colors: [red, other], points }])
+  plan = planner(2000, pair).plan(strokes_of([Piece { colors: [red, other], points }]))
 
   // A pause ends the light 64 units early, so only a flight can reach a last dash of 20.
   expect plan.legs.map(leg => leg.outcome) == [if dash == 20 { :flown } else { :paused }]
@@ -176,7 +199,7 @@ test "dashes that are in step with the spacing are lit all along the line" {
   light = play(pair, plan.frame.samples)
   for turn, color in [red, other] {
     dashes = points[turn..points.size - turn].chunks(2)
-      .map(ends => Stroke { colors: [color], points: ends })
+      .map(ends => Piece { colors: [color], points: ends })
     expect unlit_place(light.filter(glow => glow.color == color), dashes, 256) == none
   }
 }
@@ -188,7 +211,7 @@ test "any pattern of colors is lit all along its line" (seed: u32) {
   bench.projector.min_speed = log_between(edit rng, 1, bench.tuning.spacing / 4)
   stroke = dashed_line(edit rng, bench.tuning.spacing)
   if has_room_to_fly(bench, stroke) {
-    plan = expect_faithful(bench, [stroke])
+    plan = expect_faithful(bench, strokes_of([stroke]))
     expect plan.kept == [0] and plan.legs[0].outcome is not :broken
   }
 }
@@ -197,7 +220,7 @@ test "mirrors that are too unlike to keep to a line go dark where they leave it"
   // Even at one unit a point, one is 127 units behind the other.
   pair = Mirrors { x: mirror(150, 200), y: mirror(2000, 20) }
   drawing = [polyline([field.center, Point(1000, 3000)])]
-  light = play(pair, planner(9000, pair, 16, 1).plan(drawing).frame.samples)
+  light = play(pair, planner(9000, pair, 16, 1).plan(strokes_of(drawing)).frame.samples)
   expect not light.is_empty()
   expect stray_glow(light, drawing, 16) == none
 }
@@ -212,7 +235,8 @@ test "the light reaches the ends and the corners, though the mirrors creep into 
   )
 
   bench = planner(20_000, matched_mirrors(hertz, percent), tolerance)
-  plan = expect_faithful(bench, [Stroke { ..polyline(points), closed: each(false, true) }])
+  plan =
+    expect_faithful(bench, strokes_of([Piece { ..polyline(points), closed: each(false, true) }]))
   expect plan.legs.map(leg => leg.outcome) == [:flown]
 }
 
@@ -224,27 +248,27 @@ test "a stroke is lit whole if the spacing and the border leave room" (seed: u32
   bench.projector.min_speed = min_speed
   stroke = scribble(edit rng, tolerance)
   if bench.tuning.spacing >= 4 and has_room_to_fly(bench, stroke) {
-    plan = expect_faithful(bench, [stroke])
+    plan = expect_faithful(bench, strokes_of([stroke]))
     expect plan.legs.all(leg => leg.outcome is not :broken)
 
     // Tries that were given up take no room.
     bench.frame_size = max(plan.needed, 1)
-    expect bench.plan([stroke]).legs == plan.legs
+    expect bench.plan(strokes_of([stroke])).legs == plan.legs
   }
 }
 
 test "a frame with no room to fly a stroke drops it, and doesn't draw it with gaps" {
   zigzag = polyline(List.filled_by(8, at => Point(1000 * at, 1000 * (at % 2))))
   var bench = planner(9000, matched_mirrors(400, 150), 64)
-  plan = bench.plan([zigzag])
+  plan = bench.plan(strokes_of([zigzag]))
   expect plan.kept == [0]
   bench.frame_size = plan.needed - each(1, 300, 500)
-  expect bench.plan([zigzag]).dropped == [0]
+  expect bench.plan(strokes_of([zigzag])).dropped == [0]
 }
 
 test "a stroke whose flight fits is kept, though its pauses wouldn't fit" {
   ripple = polyline(List.filled_by(500, at => Point(10 * at, 8 * (at % 2))))
-  plan = expect_faithful(planner(1000, matched_mirrors(150, 100)), [ripple])
+  plan = expect_faithful(planner(1000, matched_mirrors(150, 100)), strokes_of([ripple]))
   expect plan.legs.map(leg => leg.outcome) == [:flown]
 }
 
@@ -252,14 +276,14 @@ test "the largest frame doesn't leave gaps in one stroke to make room for a less
   // The coil comes first in the tour, and takes most of the frame.
   coil = polyline(List.filled_by(5820, degrees => on_circle(10_000.0, degrees)))
   points = List.filled_by(30, at => Point(1000 * at - 15_000, 20_000 + 1000 * (at % 2)))
-  zigzag = Stroke { ..polyline(points), importance: 1 }
-  plan = planner(65_535, matched_mirrors(400, 150), 64).plan([zigzag, coil])
+  zigzag = Stroke { importance: 1, pieces: [polyline(points)] }
+  plan = planner(65_535, matched_mirrors(400, 150), 64).plan([zigzag, Stroke { pieces: [coil] }])
   expect plan.legs.map(leg => leg.outcome) == [:flown]
 }
 
 test "a stroke that ends on the border can't be flown, so it's lit as far as it can be" {
   pair = matched_mirrors(400, 150)
-  plan = planner(2000, pair, 64).plan([polyline([field.center, Point(32_767, 0)])])
+  plan = planner(2000, pair, 64).plan(strokes_of([polyline([field.center, Point(32_767, 0)])]))
   expect plan.legs.map(leg => leg.outcome) == [:broken]
   expect play(pair, plan.frame.samples).any(glow => glow.x > 32_600.0)
 }
@@ -267,15 +291,16 @@ test "a stroke that ends on the border can't be flown, so it's lit as far as it 
 test "a finely divided circle is lit whole on sluggish mirrors" {
   radius = each(100.0, 400.0, 3000.0)
   points = List.filled_by(360, degrees => on_circle(radius, degrees))
-  circle = Stroke { colors: [red], closed: true, points }
-  expect expect_faithful(planner(4000, matched_mirrors(400, 150), 64), [circle]).kept == [0]
+  circle = Piece { colors: [red], closed: true, points }
+  expect expect_faithful(planner(4000, matched_mirrors(400, 150), 64), strokes_of([circle])).kept
+    == [0]
 }
 
 test "a stroke with gaps is still traced from end to end" {
   // It's on the border, so it can't be flown.
   zigzag = polyline(List.filled_by(150, at => Point(32_767 - 1000 * (at % 2), 200 * at)))
   pair = matched_mirrors(400, 150)
-  plan = planner(30_000, pair, 64).plan([zigzag])
+  plan = planner(30_000, pair, 64).plan(strokes_of([zigzag]))
   expect plan.legs.map(leg => leg.outcome) == [:broken]
 
   // These mirrors creep for the last 130 units or so before a pause.
@@ -286,14 +311,14 @@ test "a flight keeps out of a forbidden area, and lights all of the rest" {
   pair = matched_mirrors(400, 150)
   var guarded = planner(3000, pair, 64)
   guarded.projector.forbidden.push(:circle(Circle { center: field.center, radius: 1000 }))
-  plan = guarded.plan([polyline([Point(5000, 0), field.center, Point(0, 5000)])])
+  plan = guarded.plan(strokes_of([polyline([Point(5000, 0), field.center, Point(0, 5000)])]))
   expect plan.legs.map(leg => leg.outcome) == [:flown]
 
   light = play(pair, plan.frame.samples)
   expect light.all(glow => glow.x * glow.x + glow.y * glow.y > 1_000_000.0)
   outside = [
     polyline([Point(5000, 0), Point(1100, 0)]),
-    Stroke { colors: [green], points: [Point(0, 1100), Point(0, 5000)] },
+    Piece { colors: [green], points: [Point(0, 1100), Point(0, 5000)] },
   ]
   expect unlit_place(light, outside, 64) == none
 }

@@ -10,7 +10,7 @@ pub fn write<E>(
   has_overlay: Bool,
   add: fn([u8]) fails E,
 ) {
-  bench = show.planner()
+  bench = show.planner
   lens = Camera(bench.projector, bench.tuning.spacing, size, has_overlay)
   layout = layout_for(show, size, frames.size)
 
@@ -29,7 +29,7 @@ fn layout_for(show: Show, size: PictureSize, picture_count: Size) -> png.Layout 
   png.Layout {
     size: u32(size),
     picture_count: u32(picture_count),
-    delay_numerator: u16(show.points_per_frame.ceil_div(scale)),
+    delay_numerator: u16(show.planner.frame_size.ceil_div(scale)),
     delay_denominator: u16(show.points_per_second / scale),
   }
 }

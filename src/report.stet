@@ -10,10 +10,14 @@ pub fn describe(index: Int, drawing: [Stroke], plan: Plan) -> Text {
   var text = "frame {index}: {plan.kept.size} of {drawing.size} strokes"
   text.add(" in {plan.needed} of {frame.samples.size} points;")
   text.add(" darkened {frame.forbidden_count} as forbidden, {frame.stopped_count} as stopped")
-  for at, leg in plan.legs {
-    if leg.outcome is :broken {
-      text.add("\n  gaps in {label(drawing, plan.kept[at])}, where the beam is too slow or strays")
+  var start = 0
+  for kept in plan.kept {
+    end = start + drawing[kept].pieces.size
+    if plan.legs[start..end].any(leg => leg.outcome is :broken) {
+      text.add("\n  gaps in {label(drawing, kept)}, where the beam is too slow or strays")
     }
+
+    start = end
   }
 
   for lost in reverse plan.dropped {

@@ -6,7 +6,7 @@ import ./interlock { Projector, Speed }
 import ./mirrors { Hertz, Mirror, Mirrors, Response }
 import ./nearness { Tolerance }
 import ./planner { FrameSize, Plan, Planner }
-import ./strokes { Stroke }
+import ./strokes { Colors, Outline, Piece, Stroke }
 import ./tuning
 
 const frames_per_batch = 64
@@ -17,24 +17,56 @@ pub data Drawing { strokes: List<Stroke> }
 // The stream's format has 16 bits for the count.
 pub type Drawings = List<Drawing> where 1 <= it.size <= 65_535, "must have 1 to 65535 frames"
 
+pub data Show { points_per_second: Hertz, planner: Planner, frames: Drawings }
+
+// In the file, every stroke has one piece.
+data WrittenStroke {
+  name: Text? = none,
+  importance: Int = 0,
+  colors: Colors,
+  closed: Bool = false,
+  points: Outline,
+}
+
+data WrittenFrame { strokes: List<WrittenStroke> }
+type WrittenFrames = List<WrittenFrame> where 1 <= it.size <= 65_535, "must have 1 to 65535 frames"
+
 // `forbidden` has no default, so that leaving it out can't pass for a safe room.
-pub data Show {
+pub data ShowFile {
   points_per_second: Hertz,
   points_per_frame: FrameSize,
   mirrors: Responses,
   tolerance: Tolerance = 256,
   min_speed: Speed = 4,
   forbidden: List<Area>,
-  frames: Drawings,
+  frames: WrittenFrames,
 }
   where mirrors.x.can_run_at(points_per_second) and mirrors.y.can_run_at(points_per_second),
     "points_per_second must be 4 to 200 times each mirror's hertz"
 
-Show is Json
+ShowFile is Json
 
-pub fn parse(source: [u8]) -> Show { json.decode_strict<Show>(source) }
+pub fn parse(source: [u8]) -> ShowFile { json.decode_strict<ShowFile>(source) }
 
-pub fn Show.planner(self) -> Planner {
+pub fn ShowFile.into_show(take self) -> Show {
+  bench = @planner()
+  var frames = List<Drawing>()
+  for frame in take @frames { frames.push(frame.into_drawing()) }
+  Show { points_per_second: @points_per_second, planner: bench, frames }
+}
+
+fn WrittenFrame.into_drawing(take self) -> Drawing {
+  var drawing = Drawing { strokes: [] }
+  drawing.strokes.reserve(@strokes.size)
+  for written in take @strokes {
+    WrittenStroke { name, importance, colors, closed, points } = take written
+    drawing.strokes.push(Stroke { name, importance, pieces: [Piece { colors, closed, points }] })
+  }
+
+  drawing
+}
+
+fn ShowFile.planner(self) -> Planner {
   claim result.projector.forbidden == @forbidden and result.projector.min_speed == @min_speed
   claim result.frame_size == @points_per_frame and result.tuning.tolerance == @tolerance
 

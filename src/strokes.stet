@@ -1,21 +1,16 @@
 // The artist's outlines, and the straight edges that they're made of.
-import json { Json }
 import ./field { Coordinate, Point, Spot, fine_per_unit, max_fine, min_fine }
 import ./samples { Color }
 
 pub type Outline = List<Point> where it.size >= 2, "must have 2 points or more"
 pub type Colors = List<Color> where it.size >= 1, "must have a color"
 
-// The edges take the colors in turn, and start again when those run out.
-pub data Stroke {
-  name: Text? = none,
-  importance: Int = 0,
-  colors: Colors,
-  closed: Bool = false,
-  points: Outline,
-}
+// What a frame keeps or drops whole, and the report names.
+pub data Stroke { name: Text? = none, importance: Int = 0, pieces: List<Piece> }
 
-pub Stroke is Json
+// One unbroken part of a stroke. The edges take the colors in turn, and start again when those run
+// out.
+pub data Piece { colors: Colors, closed: Bool = false, points: Outline }
 
 // `length` is in fine units.
 pub data Edge { from: Point, to: Point, color: Color, length: Int }
@@ -28,22 +23,22 @@ fn spans(length: Int, from: Point, to: Point) -> Bool { length >= from.jump_to(t
 pub data End { point: Point, other: Point, color: Color }
 
 // What the artist drew, for claims. Line number `at` goes from that point to the next.
-pub spec fn Stroke.line_count(self) -> Int {
+pub spec fn Piece.line_count(self) -> Int {
   if @closed { @points.size } else { @points.size - 1 }
 }
 
-pub spec fn Stroke.point(self, at: Int) -> Point { @points.get(at) else @points[0] }
-pub spec fn Stroke.color(self, at: Int) -> Color { @colors[at.floor_mod(@colors.size)] }
+pub spec fn Piece.point(self, at: Int) -> Point { @points.get(at) else @points[0] }
+pub spec fn Piece.color(self, at: Int) -> Color { @colors[at.floor_mod(@colors.size)] }
 
-// Whether an edge is one of the stroke's lines, in either direction, and has its color.
-pub spec fn Stroke.has_edge_at(self, at: Int, edge: Edge) -> Bool {
+// Whether an edge is one of the piece's lines, in either direction, and has its color.
+pub spec fn Piece.has_edge_at(self, at: Int, edge: Edge) -> Bool {
   (start, end) = (@point(at), @point(at + 1))
   edge.color == @color(at)
     and ((edge.from == start and edge.to == end) or (edge.from == end and edge.to == start))
 }
 
-// Whether these are all of the stroke's lines that have a length, and no others.
-pub spec fn Stroke.is_made_of(self, edges: [Edge]) -> Bool {
+// Whether these are all of the piece's lines that have a length, and no others.
+pub spec fn Piece.is_made_of(self, edges: [Edge]) -> Bool {
   (every edge in edges {
     any at in 0..@line_count() { @has_edge_at(at, edge) }
   })
@@ -57,17 +52,17 @@ pub spec fn is_chain(edges: [Edge]) -> Bool {
 }
 
 // The indexes of the points where the beam may begin: either end, or anywhere on a loop.
-pub fn Stroke.entries(self) -> List<Int> {
+pub fn Piece.entries(self) -> List<Int> {
   if @closed { List.filled_by(@points.size, entry => entry) } else { [0, @points.size - 1] }
 }
 
-pub fn Stroke.exit_from(self, entry: Int) -> Int {
+pub fn Piece.exit_from(self, entry: Int) -> Int {
   if @closed { entry } else { @points.size - 1 - entry }
 }
 
-// The whole stroke, in the order that it's drawn from one of its entries. A repeated point takes
+// The whole piece, in the order that it's drawn from one of its entries. A repeated point takes
 // its turn at a color, but makes no edge.
-pub fn Stroke.edges_from(self, entry: Int) -> List<Edge> {
+pub fn Piece.edges_from(self, entry: Int) -> List<Edge> {
   require 0 <= entry < @points.size, @closed or entry == 0 or entry == @points.size - 1
   claim @is_made_of(result) and is_chain(result)
   claim if result.first() is some(first) { first.from == @points[entry] }

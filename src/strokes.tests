@@ -4,24 +4,24 @@ const a = Point(0, 0)
 const b = Point(30, 40)
 const c = Point(30, 0)
 
-test "each edge keeps its color when a stroke is drawn backward" {
-  stroke = Stroke { colors: [red, green], points: [a, b, c] }
-  expect stroke.entries() == [0, 2]
-  expect stroke.edges_from(0) == [Edge(a, b, red), Edge(b, c, green)]
-  expect stroke.edges_from(2) == [Edge(c, b, green), Edge(b, a, red)]
-  expect stroke.exit_from(0) == 2 and stroke.exit_from(2) == 0
+test "each edge keeps its color when a piece is drawn backward" {
+  piece = Piece { colors: [red, green], points: [a, b, c] }
+  expect piece.entries() == [0, 2]
+  expect piece.edges_from(0) == [Edge(a, b, red), Edge(b, c, green)]
+  expect piece.edges_from(2) == [Edge(c, b, green), Edge(b, a, red)]
+  expect piece.exit_from(0) == 2 and piece.exit_from(2) == 0
 }
 
 test "a loop can begin at any point, and ends there" {
-  stroke = Stroke { colors: [red, green], closed: true, points: [a, b, c] }
-  expect stroke.entries() == [0, 1, 2]
-  expect stroke.edges_from(1) == [Edge(b, c, green), Edge(c, a, red), Edge(a, b, red)]
-  expect stroke.exit_from(1) == 1
+  piece = Piece { colors: [red, green], closed: true, points: [a, b, c] }
+  expect piece.entries() == [0, 1, 2]
+  expect piece.edges_from(1) == [Edge(b, c, green), Edge(c, a, red), Edge(a, b, red)]
+  expect piece.exit_from(1) == 1
 }
 
 test "a repeated point makes no edge" {
-  stroke = Stroke { colors: [red, green, blue], points: [a, b, b, c] }
-  expect stroke.edges_from(0) == [Edge(a, b, red), Edge(b, c, blue)]
+  piece = Piece { colors: [red, green, blue], points: [a, b, b, c] }
+  expect piece.edges_from(0) == [Edge(a, b, red), Edge(b, c, blue)]
 }
 
 test "measuring along and across an edge" {

@@ -1,8 +1,8 @@
 import ./field { Coordinate }
-import ./fixtures { red, scattered_strokes }
+import ./fixtures { red, scattered_pieces }
 
-fn dash(from: Coordinate, to: Coordinate) -> Stroke {
-  Stroke { colors: [red], points: [Point(from, 0), Point(to, 0)] }
+fn dash(from: Coordinate, to: Coordinate) -> Piece {
+  Piece { colors: [red], points: [Point(from, 0), Point(to, 0)] }
 }
 
 fn total_travel(visits: [Visit]) -> Int {
@@ -17,11 +17,11 @@ fn total_travel(visits: [Visit]) -> Int {
 
 test "dashes in a row are drawn in order, and turned around if need be" {
   visits = order([dash(500, 600), dash(200, 100), dash(300, 400)])
-  expect visits.map(visit => (visit.stroke, visit.entry)) == [(1, 1), (2, 0), (0, 0)]
+  expect visits.map(visit => (visit.piece, visit.entry)) == [(1, 1), (2, 0), (0, 0)]
 }
 
 test "a loop is entered at its nearest point" {
-  triangle = Stroke {
+  triangle = Piece {
     colors: [red],
     closed: true,
     points: [Point(90, 0), Point(10, 0), Point(50, 50)],
@@ -37,18 +37,18 @@ test "swaps mend a greedy order that doubles back" {
 }
 
 test "each stroke is visited once, by one of its entries" (seed: u32, count: u8) {
-  drawing = scattered_strokes(seed, count)
+  drawing = scattered_pieces(seed, count)
   visits = order(drawing)
-  expect visits.map(visit => visit.stroke).sorted() == List.filled_by(count, stroke => stroke)
+  expect visits.map(visit => visit.piece).sorted() == List.filled_by(count, piece => piece)
   expect total_travel(visits) <= total_travel(greedy_order(drawing))
   for visit in visits {
-    expect drawing[visit.stroke].entries().has(visit.entry)
-    expect visit == Visit(drawing, visit.stroke, visit.entry)
+    expect drawing[visit.piece].entries().has(visit.entry)
+    expect visit == Visit(drawing, visit.piece, visit.entry)
   }
 }
 
 test "no reversal shortens a finished tour" (seed: u32) {
-  visits = order(scattered_strokes(seed, 12))
+  visits = order(scattered_pieces(seed, 12))
   for start in 0..visits.size {
     for end in start + 1..=visits.size {
       turned = visits[start..end].reversed().map(visit => visit.reversed())

@@ -1,4 +1,4 @@
-// Turns strokes into samples. It runs the mirrors as it goes, so each pause lasts as long as they
+// Turns pieces into samples. It runs the mirrors as it goes, so each pause lasts as long as they
 // need, and each color changes when the beam gets there.
 part flights, lemmas/tracer
 
@@ -18,20 +18,20 @@ import ./tuning { Tuning }
 const travel_speedup = 8
 
 // With fewer, the aim could step right over a small loop, and the beam would never move.
-const min_stroke_points = 6
+const min_piece_points = 6
 
 // The stream's format has 16 bits for a frame's size.
 pub const max_capacity = 65_535
 
 pub data FrameFull {}
 
-// How a stroke was drawn.
+// How a piece was drawn.
 pub type Outcome =
   | paused  // whole, with pauses at its corners
   | flown   // whole, with run-ups and run-outs in the dark
   | broken  // with pauses, and with gaps where the beam is too slow or strays
 
-// The samples in `start..end` draw one stroke. The travel to it is over by then.
+// The samples in `start..end` draw one piece. The travel to it is over by then.
 pub data Leg { start: Size = 0, end: Size = 0, outcome: Outcome = :paused }
 
 // How to aim along some edges. The first `straight` of them are taken as one line. The spacing is
@@ -93,8 +93,8 @@ pub fn Tracer.new(pair: Mirrors, tuned: Tuning, min_speed: Speed, capacity: Size
   Tracer { mirrors: pair, tuning: tuned, min_speed, capacity }
 }
 
-// Travels to a stroke in the dark, and draws it. Sluggish mirrors creep into a pause, and the
-// interlock darkens a beam that creeps. If that would leave a gap, the stroke is flown instead.
+// Travels to a piece in the dark, and draws it. Sluggish mirrors creep into a pause, and the
+// interlock darkens a beam that creeps. If that would leave a gap, the piece is flown instead.
 pub fn Tracer.trace(edit self, edges: [Edge]) -> Leg fails FrameFull {
   claim if succeeds { @has_traced(old self, edges, result) }
 
@@ -107,7 +107,7 @@ pub fn Tracer.trace(edit self, edges: [Edge]) -> Leg fails FrameFull {
     if not @fits_when_flown(edges) { fail FrameFull {} }
   }
 
-  // A lack of room in this frame mustn't decide whether the stroke has gaps.
+  // A lack of room in this frame mustn't decide whether the piece has gaps.
   @rewind(before)
   if @try_flights(edges, before.size + max_capacity) is some(flown) {
     if @samples.size > @capacity { fail FrameFull {} }
@@ -118,8 +118,8 @@ pub fn Tracer.trace(edit self, edges: [Edge]) -> Leg fails FrameFull {
   @trace_with_pauses(edges)
 }
 
-// Whether a stroke has to be flown, and fits that way. Flights can take fewer points than pauses.
-// They're tried first, so that a huge stroke isn't traced whole for a small frame.
+// Whether a piece has to be flown, and fits that way. Flights can take fewer points than pauses.
+// They're tried first, so that a huge piece isn't traced whole for a small frame.
 fn Tracer.fits_when_flown(edit self, edges: [Edge]) -> Bool {
   claim @continues(old self)
 
@@ -154,7 +154,7 @@ fn Tracer.trace_with_pauses(edit self, edges: [Edge]) -> Leg fails FrameFull {
   claim @continues(old self)
   claim if succeeds { @has_traced(old self, edges, result) }
 
-  spacing = min(@tuning.spacing * fine_per_unit, edges.sum(edge => edge.length) / min_stroke_points)
+  spacing = min(@tuning.spacing * fine_per_unit, edges.sum(edge => edge.length) / min_piece_points)
   pass = @draw(edges, Course { spacing })
   outcome = if pass.coverage.is_whole(edges) { Outcome.paused } else { :broken }
   Leg { start: pass.start, end: @samples.size, outcome }

@@ -3,14 +3,14 @@ import ./fixtures {
   green, log_between, matched_mirrors, mirror, polyline, random_mirrors, red, scribble,
 }
 import ./glows { play, stray_glow, unlit_place }
-import ./strokes { Stroke }
+import ./strokes { Piece }
 import ./tuning { tune }
 
 const tolerance = 256
 
 fn usual_mirrors() -> Mirrors { matched_mirrors(1500, 70) }
 
-fn traced(pair: Mirrors, drawn: [Stroke], capacity: Size = 1_000_000) -> List<Sample> {
+fn traced(pair: Mirrors, drawn: [Piece], capacity: Size = 1_000_000) -> List<Sample> {
   var tracer = Tracer(pair, tune(pair, tolerance), 4, capacity)
   for stroke in drawn { _ = tracer.trace(stroke.edges_from(0)) }
   tracer.finish()
@@ -34,7 +34,7 @@ test "sharper corners and slower mirrors get longer pauses" {
 test "points are evenly spaced, however a line is divided" {
   (step, shade_count) = each((20, 1), (20, 200), (300, 1), (12_000, 1))
   colors = List.filled_by(shade_count, at => Color { ..red, green: u8(at) })
-  line = Stroke { colors, points: List.filled_by(12_000 / step + 1, at => Point(at * step, 0)) }
+  line = Piece { colors, points: List.filled_by(12_000 / step + 1, at => Point(at * step, 0)) }
   aims = traced(matched_mirrors(1500, 100), [line])
     .filter(sample => sample.is_lit())
     .map(sample => sample.aim.x)
@@ -44,7 +44,7 @@ test "points are evenly spaced, however a line is divided" {
 
 test "points are closer only if they'd step over a pattern's color" {
   (dash, spacing) = each((191, 128), (300, 128), (400, 382))
-  line = Stroke { colors: [red, green], points: List.filled_by(60, at => Point(at * dash, 0)) }
+  line = Piece { colors: [red, green], points: List.filled_by(60, at => Point(at * dash, 0)) }
   aims = traced(matched_mirrors(1500, 100), [line]).map(sample => sample.aim.x)
   expect aims[..20] == List.filled_by(20, at => spacing * (at + 1))
 }
@@ -77,7 +77,7 @@ test "a plan may fill its frame, but no more" {
 
 // The samples that a stroke adds to a frame whose first `used` are spent, or none if it doesn't
 // fit.
-fn added_to_frame(fresh: Tracer, stroke: Stroke, used: Size, room: Size) -> List<Sample>? {
+fn added_to_frame(fresh: Tracer, stroke: Piece, used: Size, room: Size) -> List<Sample>? {
   samples = List.filled(used, Sample { aim: field.center, color: dark })
   var tracer = Tracer { ..fresh, capacity: used + room, samples }
   _ = tracer.trace(stroke.edges_from(0)) catch FrameFull(_) { return none }
@@ -106,7 +106,7 @@ test "a stroke with no length takes no points" {
   expect traced(usual_mirrors(), [polyline([Point(5, 5), Point(5, 5)])]).is_empty()
 }
 
-fn expect_faithful(pair: Mirrors, stroke: Stroke) {
+fn expect_faithful(pair: Mirrors, stroke: Piece) {
   light = play(pair, traced(pair, [stroke]))
   expect stray_glow(light, [stroke], tolerance) == none
   expect unlit_place(light, [stroke], tolerance) == none
