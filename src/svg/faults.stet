@@ -1,0 +1,25 @@
+// Why an element is refused.
+import json
+
+const max_shown_bytes = 60
+
+// Where there are two texts, they're an attribute's name and value.
+pub type Fault =
+  | malformed_path(rest: Text)
+  | malformed(Text, Text)
+  | unknown_unit(Text, Text)
+  | negative(Text, Text)
+
+pub fn Fault.message(self) -> Text {
+  match self {
+    :malformed_path(rest) => "malformed path data at {excerpt(rest)}"
+    :malformed(name, value) => "malformed {name} {excerpt(value)}"
+    :unknown_unit(name, value) => "{name} {excerpt(value)} must be a plain number or px"
+    :negative(name, value) => "{name} {excerpt(value)} can't be negative"
+  }
+}
+
+fn excerpt(value: Str) -> Text {
+  json.quote(value.first_bytes(max_shown_bytes))
+    + if value.size > max_shown_bytes { "..." } else { "" }
+}
