@@ -9,6 +9,8 @@ pub type Fault =
   | malformed(Text, Text)
   | unknown_unit(Text, Text)
   | negative(Text, Text)
+  | no_view_box
+  | too_large
 
 pub fn Fault.message(self) -> Text {
   match self {
@@ -16,6 +18,8 @@ pub fn Fault.message(self) -> Text {
     :malformed(name, value) => "malformed {name} {excerpt(value)}"
     :unknown_unit(name, value) => "{name} {excerpt(value)} must be a plain number or px"
     :negative(name, value) => "{name} {excerpt(value)} can't be negative"
+    :no_view_box => "the viewBox is missing or empty"
+    :too_large => "its numbers are too large to place it accurately"
   }
 }
 

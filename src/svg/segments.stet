@@ -94,7 +94,11 @@ pub fn Segment.turning_times(self) -> List<F64> {
 // A root that doesn't exist is NaN or infinite.
 fn zeros_of_speed(first: F64, second: F64, third: F64) -> List<F64> {
   (a, half_b) = (first - 2.0 * second + third, second - first)
-  q = -(half_b + (half_b * half_b - a * first).sqrt().copysign(half_b))
+
+  // Dividing by the size keeps the products from overflowing.
+  size = max(a.abs(), max(half_b.abs(), first.abs()))
+  root = ((half_b / size).powi(2) - (a / size) * (first / size)).sqrt() * size
+  q = -(half_b + root.copysign(half_b))
   [q / a, first / q]
 }
 
