@@ -9,6 +9,7 @@ pub type Fault =
   | malformed(Text, Text)
   | unknown_unit(Text, Text)
   | negative(Text, Text)
+  | unknown_color(Text, Text)
   | no_view_box
   | too_large
 
@@ -18,6 +19,7 @@ pub fn Fault.message(self) -> Text {
     :malformed(name, value) => "malformed {name} {excerpt(value)}"
     :unknown_unit(name, value) => "{name} {excerpt(value)} must be a plain number or px"
     :negative(name, value) => "{name} {excerpt(value)} can't be negative"
+    :unknown_color(name, value) => "can't read the {name} color {excerpt(value)}"
     :no_view_box => "the viewBox is missing or empty"
     :too_large => "its numbers are too large to place it accurately"
   }

@@ -1,0 +1,87 @@
+// An element's properties, and what it inherits from the groups around it.
+import html/css_syntax
+import ../samples { dark }
+import ./elements { Element }
+import ./faults { Fault }
+import ./paints { Paint }
+import ./transforms { Transform }
+
+// `clipped_by` names a `clip-path` or `mask` that's on the element or on a group around it.
+pub data Style {
+  stroke: Paint = :color(dark),
+  fill: Paint = :color(dark),
+  is_visible: Bool = true,
+  importance: Int = 0,
+  transform: Transform = transforms.identity,
+  clipped_by: Text? = none,
+}
+
+// `declared` is what the element's `style` attribute has.
+type Properties { element: read Element, declared: Map<Text, Text> }
+
+// Returns none if the child is hidden in a way that nothing inside it can undo.
+pub fn Style.of_child(self, child: Element) -> Style? fails Fault {
+  own = Properties { element: child, declared: declarations(child.attributes.get("style") else "") }
+  if own.keyword("display") == "none" or own.is_transparent() { return none }
+  transform = @transform.after(own.transform())
+  if transform.is_flat { return none }
+
+  is_visible = match own.keyword("visibility") else "" {
+    "visible" => true
+    "hidden" | "collapse" => false
+    else => @is_visible
+  }
+
+  Style {
+    stroke: own.paint("stroke") else @stroke,
+    fill: own.paint("fill") else @fill,
+    is_visible,
+    importance: own.importance() else @importance,
+    transform,
+    clipped_by: own.clipped_by() else @clipped_by,
+  }
+}
+
+// As in CSS, the last one of a name wins, unless an earlier one is more important.
+fn declarations(style: Str) -> Map<Text, Text> {
+  var plain = Map<Text, Text>(), important = Map<Text, Text>()
+  for declaration in css_syntax.split_outside(css_syntax.strip_comments(style), ";") {
+    (name, some(rest)) = declaration.cut(':') else continue
+    (value, priority) = css_syntax.cut_outside(rest, "!")
+    edit rank = if priority is none { plain } else { important }
+    if not value.is_blank() { rank[name.trim().lower_ascii()] = value }
+  }
+
+  for name, value in important { plain[name] = value }
+  plain
+}
+
+fn Properties.get(self, name: Str) -> Text? {
+  value = (try (@declared.get(name) else @element.attributes.get(name))).trim()
+  if value.equals_no_case_ascii("inherit") { none } else { value }
+}
+
+fn Properties.keyword(self, name: Str) -> Text? { @get(name)?.lower_ascii() }
+
+fn Properties.paint(self, name: Str) -> Paint? { Paint(name, try @get(name)) }
+
+fn Properties.is_transparent(self) -> Bool {
+  text = @get("opacity") else return false
+  opacity = text.trim_suffix("%").to_float() else fail Fault.malformed("opacity", text)
+  opacity <= 0.0
+}
+
+fn Properties.transform(self) -> Transform {
+  text = @get("transform") else return transforms.identity
+  transforms.parse(text, is_css: @declared.has("transform"))
+    else fail Fault.malformed("transform", text)
+}
+
+fn Properties.importance(self) -> Int? {
+  text = try @element.attributes.get("data-importance")
+  text.trim().to_int() else fail Fault.malformed("data-importance", text)
+}
+
+fn Properties.clipped_by(self) -> Text? {
+  ["clip-path", "mask"].first_where(name => (@keyword(name) else "none") != "none")
+}

@@ -1,0 +1,44 @@
+import ../fixtures { blue, red }
+
+// The style of a shape in a group, given the attributes of each.
+fn style_of(group: Str, shape: Str) -> Style? {
+  all = elements.parse("<g {group}><path {shape}/></g>")
+  (try Style {}.of_child(all[0])).of_child(all[1])
+}
+
+test "a property comes from style, or else the attribute, or else the group" {
+  (own, color) = each(
+    ("", blue),
+    ("stroke=' red '", red),
+    ("stroke='red' style='stroke:inherit'", blue),
+    ("style='stroke:lime; STROKE : Red ;' stroke='lime'", red),
+    ("style='stroke:red !important;stroke:lime'", red),
+    ("style='font:\"a;stroke:red\";/*stroke:red;*/stroke-width:0;stroke:'", blue),
+  )
+
+  expect style_of("stroke='blue'", own)?.stroke == Paint.color(color)
+}
+
+test "only visibility can be undone inside a group" {
+  shown = "display='inline' opacity='1' visibility='visible'"
+  hiding = each("display='none'", "style='opacity:0.0'", "opacity='0%'", "transform='scale(0)'")
+  expect style_of(hiding, shown) is none and style_of("", hiding) is none
+  expect style_of("visibility='hidden'", shown)?.is_visible == true
+  expect style_of("visibility='collapse'", "")?.is_visible == false
+  expect style_of("opacity='.01'", "display='none' style='display:inline'")?.is_visible == true
+}
+
+expect style_of("data-importance='5'", "")?.importance == 5
+expect style_of("data-importance='5'", "data-importance='-1'")?.importance == -1
+expect style_of("mask='url(#a)'", "mask='none'")?.clipped_by == "mask"
+expect style_of("clip-path='none'", "")?.clipped_by is none
+
+expect style_of(
+  "transform='scale(2)'",
+  "transform='scale(9)' style='transform:translate(5px)'",
+)?.transform == transforms.parse("scale(2) translate(5)")
+
+test "a malformed property is refused" {
+  (name, value) = each(("opacity", "half"), ("data-importance", "1.5"), ("transform", "scale("))
+  expect style_of("{name}='{value}'", "") fails Fault.malformed(name, value)
+}
