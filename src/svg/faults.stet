@@ -10,6 +10,10 @@ pub type Fault =
   | unknown_unit(Text, Text)
   | negative(Text, Text)
   | unknown_color(Text, Text)
+  | clipped(property: Text)
+  | unsupported
+  | misplaced
+  | wrong_root
   | no_view_box
   | too_large
 
@@ -20,6 +24,10 @@ pub fn Fault.message(self) -> Text {
     :unknown_unit(name, value) => "{name} {excerpt(value)} must be a plain number or px"
     :negative(name, value) => "{name} {excerpt(value)} can't be negative"
     :unknown_color(name, value) => "can't read the {name} color {excerpt(value)}"
+    :clipped(property) => "a {property} on a shape or its group isn't supported"
+    :unsupported => "only paths, basic shapes and groups can be drawn"
+    :misplaced => "it can only be drawn inside groups"
+    :wrong_root => "the root element must be <svg>"
     :no_view_box => "the viewBox is missing or empty"
     :too_large => "its numbers are too large to place it accurately"
   }

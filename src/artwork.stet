@@ -1,0 +1,94 @@
+// Turns an SVG file into one frame's strokes, as README.md describes.
+import ./nearness { Tolerance }
+import ./samples { dark }
+import ./strokes { Piece, Stroke }
+import ./svg/elements { Element }
+import ./svg/faults { Fault }
+import ./svg/paints
+import ./svg/shapes { Kind }
+import ./svg/styles { Style }
+import ./svg/views { View }
+
+const svg_namespace = "http://www.w3.org/2000/svg"
+
+pub data Refusal { line: Int, message: Text }
+
+// What an element passes on to its children. Only a group can hold shapes, but what's in any other
+// element still has to be looked at, in case it's visible.
+data Parent { style: Style = Style {}, is_group: Bool = true }
+
+// `parents` has one for each element around the next, which is none if its contents are skipped.
+type Reader { view: View, parents: List<Parent?> = [Parent {}], strokes: List<Stroke> = [] }
+
+pub fn parse(source: [u8], tolerance: Tolerance) -> List<Stroke> fails Refusal {
+  all = elements.parse(source) catch e { fail Refusal { line: e.line, message: e.message } }
+  var reader = Reader {
+    view: view_of(all[0], tolerance) catch fault { fail refusal(all[0], fault) },
+  }
+
+  for element in all {
+    reader.visit(element) catch fault { fail refusal(element, fault) }
+  }
+
+  take reader.strokes
+}
+
+fn refusal(element: Element, fault: Fault) -> Refusal {
+  Refusal { line: element.line, message: "<{element.name}>: {fault.message()}" }
+}
+
+// An element's name without SVG's prefix, or none if it has an editor's.
+fn svg_name(element: Element) -> Str? {
+  (_, some(local)) = element.name.cut(':') else return element.name
+  if element.namespace == svg_namespace { local } else { none }
+}
+
+fn view_of(root: Element, tolerance: Tolerance) -> View {
+  if svg_name(root) != "svg" { fail Fault.wrong_root }
+  View(root.attributes.get("viewBox") else "", tolerance)
+}
+
+fn Reader.visit(edit self, element: Element) {
+  // A style sheet could change any shape, wherever it is.
+  if svg_name(element) == "style" { fail Fault.unsupported }
+  @parents.truncate(element.depth + 1)
+  parent = @enter(element)
+  @parents.push(parent)
+}
+
+fn Reader.enter(edit self, element: Element) -> Parent? {
+  (parent, name) = (try @parents[element.depth], try svg_name(element))
+  if name is "defs" | "title" | "desc" | "metadata" { return none }
+  style = try parent.style.of_child(element)
+  if name == "g" or element.depth == 0 { return Parent { style, is_group: parent.is_group } }
+  if style.is_visible {
+    kind = Kind.from_name(name) else fail Fault.unsupported
+    if not parent.is_group { fail Fault.misplaced }
+    if stroke_of(kind, element, style, @view) is some(stroke) { @strokes.push(stroke) }
+  }
+
+  Parent { style, is_group: false }
+}
+
+fn stroke_of(kind: Kind, element: Element, style: Style, view: View) -> Stroke? {
+  paint = paints.choose(style.stroke, style.fill)
+  if paint == :color(dark) {
+    // A black backdrop often has a width of 100%, which isn't a mistake.
+    _ = shapes.outline(kind, element) catch :unknown_unit(_, _) { [] }
+    return none
+  }
+
+  runs = view.place(shapes.outline(kind, element), style.transform)
+  if runs.is_empty() { return none }
+  if style.clipped_by is some(property) { fail Fault.clipped(property) }
+  color = match paint {
+    :color(known) => known
+    :unknown(fault) => fail fault
+  }
+
+  Stroke {
+    name: element.attributes.get("id"),
+    importance: style.importance,
+    pieces: runs.map(run => Piece { colors: [color], closed: run.closed, points: run.points }),
+  }
+}

@@ -1,0 +1,79 @@
+fn svg(body: Str) -> Text {
+  "<svg viewBox='0 0 640 640' xmlns:s='{svg_namespace}'>{body}</svg>"
+}
+
+// Each stroke's name, importance, color and count of pieces, or else why the file is refused.
+fn outcome_of_file(source: Str) -> Text {
+  drawing = parse(source, 256) catch e { return "line {e.line}: {e.message}" }
+  drawing
+    .map(
+      each => "{each.name else "-"} {each.importance} {each.pieces[0].colors[0]} {each.pieces.size}"
+    )
+    .join("; ")
+}
+
+fn outcome(body: Str) -> Text { outcome_of_file(svg(body)).trim_prefix("line 1: ") }
+
+test "a shape is one stroke" {
+  (body, expected) = each(
+    ("<g id='g' stroke='red' data-importance='2'><circle r='9' fill='blue'/></g>", "- 2 #ff0000 1"),
+    ("<g fill='red'><g fill='blue'/><line id='a' x2='9' stroke='#000'/></g>", "a 0 #ff0000 1"),
+    ("<path d='M0 0h9m1 1h9m1 1' stroke='none' fill='navy'><title/></path>", "- 0 #000080 2"),
+    ("<circle cx='320' cy='320' r='400' stroke='red' fill='url(#a)'/>", "- 0 #ff0000 4"),
+    (
+      "<s:g visibility='hidden'><s:line x2='9' fill='red' visibility='visible'/></s:g>",
+      "- 0 #ff0000 1",
+    ),
+  )
+
+  expect outcome(body) == expected
+}
+
+test "what's black, empty, hidden or not for drawing is left out" {
+  body = each(
+    "<rect width='100%' height='100%'/>",
+    "<line x2='9' fill='none' mask='url(#a)'/>",
+    "<line stroke='red'/>",
+    "<g clip-path='url(#a)'><line x2='-9' stroke='url(#b)'/></g>",
+    "<g display='none'><text/><path d='?' fill='red'/></g>",
+    "<image opacity='0'/><text visibility='hidden'><tspan/></text>",
+    "<defs><use/><circle r='9' fill='red'/></defs><desc/><metadata><x/></metadata>",
+    "<editor:style><circle r='9' fill='red'/></editor:style>",
+  )
+
+  expect outcome(body) == ""
+}
+
+test "other elements are refused" {
+  (body, name) = each(
+    ("<use/>", "use"),
+    ("<s:text/>", "s:text"),
+    ("<svg/>", "svg"),
+    ("<line><animate/></line>", "animate"),
+    ("<text visibility='hidden'><tspan visibility='visible'/></text>", "tspan"),
+    ("<defs><g><style/></g></defs>", "style"),
+    ("<g display='none'><style/></g>", "style"),
+  )
+
+  expect outcome(body) == "<{name}>: only paths, basic shapes and groups can be drawn"
+}
+
+test outcome {
+  "<g style='mask:url(#a)'><line x2='9' fill='red'/></g>" => "<line>: a mask on a shape or its group isn't supported"
+  "<line x2='9' stroke='url(#a)' fill='red'/>"            => `<line>: can't read the stroke color "url(#a)"`
+  "<rect><g><line x2='9' fill='red'/></g></rect>"         => "<line>: it can only be drawn inside groups"
+  "<rect width='100%' fill='red'/>"                       => `<rect>: width "100%" must be a plain number or px`
+  "<path d='M0 0L1'/>"                                    => `<path>: malformed path data at "L1"`
+}
+
+test outcome_of_file {
+  "\n<svg width='9' height='9'/>" => "line 2: <svg>: the viewBox is missing or empty"
+  "<g viewBox='0 0 9 9'/>"        => "line 1: <g>: the root element must be <svg>"
+  "<svg>\n<g>\n</svg>"            => "line 3: malformed XML: </svg> can't close <g>"
+}
+
+test "groups may be nested to any depth" {
+  depth = 1000
+  expect outcome("<g fill='red'>".repeat(depth) + "<line x2='9'/>" + "</g>".repeat(depth))
+    == "- 0 #ff0000 1"
+}
