@@ -2,18 +2,20 @@
 import cli
 import io
 import system
+import ./artwork
 import ./camera { PictureSize }
 import ./ilda
 import ./planner { Plan }
 import ./preview
 import ./report
-import ./shows { Show }
+import ./shows { Drawing, Show }
 
 // Plans laser shows for a pair of sluggish mirrors.
 type Command =
-  | check(show: cli.File)             // report how each frame fits
-  | pack(show: cli.File, Pack)        // write the point stream, as an ILDA file
-  | preview(show: cli.File, Preview)  // draw what the beam would, as an animated PNG
+  | check(show: cli.File, svg: List<cli.File>)       // report how each frame fits
+  | pack(show: cli.File, svg: List<cli.File>, Pack)  // write the point stream, as an ILDA file
+  // draw what the beam would, as an animated PNG
+  | preview(show: cli.File, svg: List<cli.File>, Preview)
 
 data Pack {
   out: cli.File,  // where to write it
@@ -32,16 +34,41 @@ Preview is cli.Cli { out as "-o --out" }
 
 type Failure = bad_show(Text) | bad_arguments(Text) | write_failed(Text) | closed_pipe
 
-fn load(file: cli.File) -> Show {
-  source = io.read(file.path()) catch e { fail Failure.bad_arguments("{e}") }
-  shows.parse(source).into_show() catch e { fail Failure.bad_show("{file.text()}: {e}") }
+data Inputs { show: cli.File, svg: List<cli.File> }
+
+fn read_input(file: cli.File) -> List<u8> {
+  io.read(file.path()) catch e { fail Failure.bad_arguments("{e}") }
+}
+
+fn load(inputs: Inputs) -> Show {
+  source = read_input(inputs.show)
+  written = shows.parse(source) catch e { fail Failure.bad_show("{inputs.show.text()}: {e}") }
+  added = inputs.svg.map(file => {
+    svg = read_input(file)
+    Drawing {
+      strokes: artwork.parse(svg, written.tolerance) catch e {
+        fail Failure.bad_show("{file.text()}: line {e.line}: {e.message}")
+      },
+    }
+  })
+
+  written.into_show(added) else {
+    counting = if inputs.svg.is_empty() { "" } else { ", counting the SVG files" }
+    fail Failure.bad_show("{inputs.show.text()}: \"frames\": must have 1 to 65535 frames{counting}")
+  }
 }
 
 // A file is replaced whole or not at all, so a projector never gets part of a show.
-fn save(out: cli.File, input: cli.File, fill: fn(fn([u8]) fails io.Error) fails io.Error) {
+fn save(out: cli.File, inputs: Inputs, fill: fn(fn([u8]) fails io.Error) fails io.Error) {
   {
-    if io.is_same_file(out.path(), input.path()) {
+    if io.is_same_file(out.path(), inputs.show.path()) {
       fail Failure.bad_arguments("the output would overwrite the show")
+    }
+
+    for file in inputs.svg {
+      if io.is_same_file(out.path(), file.path()) {
+        fail Failure.bad_arguments("the output would overwrite {file.text()}")
+      }
     }
 
     io.save_with(out.path(), fill)
@@ -72,11 +99,11 @@ fn plan_show<E>(show: Show, handle: fn(Int, Plan) fails E) -> Text {
   text
 }
 
-fn pack_show(file: cli.File, options: Pack) {
-  show = load(file)
+fn pack_show(inputs: Inputs, options: Pack) {
+  show = load(inputs)
   frame_count = u16(show.frames.size)
   var text = ""
-  save(options.out, file, add => {
+  save(options.out, inputs, add => {
     text = plan_show(show, (index, plan) => add(ilda.pack(plan.frame, u16(index), frame_count)))
     add(ilda.ending(frame_count))
   })
@@ -85,24 +112,24 @@ fn pack_show(file: cli.File, options: Pack) {
   print(text)
 }
 
-fn preview_show(file: cli.File, options: Preview) {
-  show = load(file)
+fn preview_show(inputs: Inputs, options: Preview) {
+  show = load(inputs)
   last = show.frames.size - 1
   (start, end) = (options.frame else 0, options.frame else last)
   if end > last {
     fail Failure.bad_arguments("--frame must be 0 to {last} for this show")
   }
 
-  save(options.out, file, add => {
+  save(options.out, inputs, add => {
     preview.write(show, show.frames[start..end + 1], options.size, options.overlay, add)
   })
 }
 
 fn run(command: Command) {
   match command {
-    :check(file) => print(plan_show(load(file), (_, _) => {}))
-    :pack(file, options) => pack_show(file, options)
-    :preview(file, options) => preview_show(file, options)
+    :check(show, svg) => print(plan_show(load(Inputs { show, svg }), (_, _) => {}))
+    :pack(show, svg, options) => pack_show(Inputs { show, svg }, options)
+    :preview(show, svg, options) => preview_show(Inputs { show, svg }, options)
   }
 }
 

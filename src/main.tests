@@ -96,3 +96,228 @@ test "preview animates the whole show, or draws one frame" with scenarios {
       == refused(2, "--frame must be 0 to 1 for this show")
   })
 }
+
+fn write_hall(points_per_frame: Int, frames: Str = "") {
+  write_file(
+    "hall.json",
+    """
+      \{"points_per_second": 30000, "points_per_frame": {points_per_frame},
+       "mirrors": \{"x": \{"hertz": 2000, "damping_percent": 65},
+                   "y": \{"hertz": 1900, "damping_percent": 60}},
+       "forbidden": [\{"rectangle": \{"from": [-32768, -32768], "to": [32767, -20000]}}],
+       "frames": [{frames}]}
+      """,
+  )
+}
+
+fn reported(frames: Str) -> CommandResult {
+  CommandResult { stdout: "points are 233 units apart\n{frames}\n" }
+}
+
+test "each SVG file adds a frame after the show's own" with scenarios {
+  with_tool(() => {
+    write_hall(1000, `{"strokes": [{"colors": ["#ff0000"], "points": [[0, 0], [5000, 0]]}]}`)
+    write_file(
+      "a.svg",
+      """
+        <?xml version="1.0" encoding="UTF-8"?>
+        <!-- a boat -->
+        <svg xmlns="http://www.w3.org/2000/svg" viewBox="0 0 640 640" xmlns:editor="urn:editor"
+          width="210mm" height="210mm">
+        <title>Boat &amp; anchor</title><defs><circle id="unused" r="50" fill="red"/></defs>
+          <editor:view zoom="2"/>
+        <g editor:label="Layer 1" transform="translate(320,320)"
+          style="fill:none;stroke:#f80;stroke-width:2">
+        <path id="hull" d="m-100,50h200l-40,5e1-120,0z"/>
+        <g transform="scale(2)"><polygon id="sail" points="0,20 0,-60 40,20" stroke="black"
+          fill="white"/></g>
+        <line id="anchor" x1="80" y1="100" x2="80px" y2="260" stroke="none"
+          style="stroke:rgb(0,128,255)"/>
+        </g>
+        </svg>
+        """,
+    )
+    write_file(
+      "b.svg",
+      """
+        <svg xmlns="http://www.w3.org/2000/svg" viewBox="100 50 200 100">
+        <rect x="10" y="-5" width="20" height="10" fill="lime"
+          transform="translate(200 100) rotate(90)"/>
+        </svg>
+        """,
+    )
+    expect run_command("pack hall.json a.svg b.svg -o out.ild") == reported("""
+      frame 0: 1 of 1 strokes in 55 of 1000 points; darkened 0 as forbidden, 0 as stopped
+      frame 1: 3 of 3 strokes in 574 of 1000 points; darkened 29 as forbidden, 0 as stopped
+      frame 2: 1 of 1 strokes in 144 of 1000 points; darkened 0 as forbidden, 1 as stopped
+      """)
+  })
+}
+
+test "only shapes that are drawn are numbered" with scenarios {
+  with_tool(() => {
+    write_hall(250)
+    write_file(
+      "a.svg",
+      """
+        <svg viewBox="0 0 640 640">
+        <rect id="backdrop" width="640" height="640"/>
+        <g display="none"><text>draft</text><line x2="100" stroke="red"/></g>
+        <g opacity="0"><line x2="100" stroke="red"/></g>
+        <line x2="100" stroke="red" style="visibility:hidden"/>
+        <g id="layer" stroke="aqua" data-importance="5">
+        <line id="sea" x1="20" y1="400" x2="620" y2="400" data-importance="-1"/>
+        <polyline id="gull" points="280,200 320,240 360,200"/>
+        <line x1="20" y1="100" x2="620" y2="100"/>
+        </g>
+        </svg>
+        """,
+    )
+    expect run_command("check hall.json a.svg") == reported("""
+      frame 0: 1 of 3 strokes in 124 of 250 points; darkened 0 as forbidden, 0 as stopped
+        dropped stroke 0 "sea" (importance -1)
+        dropped stroke 2 (importance 5)
+      """)
+  })
+}
+
+test "a shape with two pieces is dropped whole, and named once" with scenarios {
+  with_tool(() => {
+    write_hall(320)
+    write_file(
+      "a.svg",
+      """
+        <svg viewBox="0 0 640 640">
+        <path id="I" d="M240 280V360" stroke="red" data-importance="1"/>
+        <path id="O" d="M280 280h80v80h-80z m10 10h60v60h-60z" fill="red"/>
+        </svg>
+        """,
+    )
+    expect run_command("check hall.json a.svg") == reported("""
+      frame 0: 1 of 2 strokes in 92 of 320 points; darkened 0 as forbidden, 0 as stopped
+        dropped stroke 1 "O" (importance 0)
+      """)
+  })
+}
+
+test "what's outside the viewBox is cut off" with scenarios {
+  with_tool(() => {
+    write_hall(1000)
+    write_file(
+      "a.svg",
+      """
+        <svg xmlns="http://www.w3.org/2000/svg" viewBox="0 0 640 320">
+        <circle id="offstage" cx="320" cy="-60" r="40" stroke="red"/>
+        <line id="ray" x1="-680" y1="-840" x2="1320" y2="1160" stroke="yellow"/>
+        </svg>
+        """,
+    )
+    write_file(
+      "b.svg",
+      """
+        <svg xmlns="http://www.w3.org/2000/svg" viewBox="0 0 640 320">
+        <rect id="door" x="300" y="280" width="40" height="500" stroke="blue"/>
+        </svg>
+        """,
+    )
+    expect run_command("check hall.json a.svg b.svg") == reported("""
+      frame 0: 1 of 1 strokes in 271 of 1000 points; darkened 0 as forbidden, 0 as stopped
+      frame 1: 1 of 1 strokes in 134 of 1000 points; darkened 0 as forbidden, 1 as stopped
+      """)
+  })
+}
+
+test "a curve takes room for its whole length" with scenarios {
+  with_tool(() => {
+    write_hall(200)
+    write_file(
+      "a.svg",
+      """
+        <svg viewBox="0 0 640 640">
+        <line id="stem" x1="320" y1="320" x2="320" y2="360" stroke="green" data-importance="1"/>
+        <path id="moon" d="M315 320a100 100 0 1110 0" stroke="white"/>
+        </svg>
+        """,
+    )
+    write_file(
+      "b.svg",
+      """
+        <svg viewBox="0 0 640 640">
+        <line id="stem" x1="320" y1="320" x2="320" y2="360" stroke="green" data-importance="1"/>
+        <path id="petal" d="M315 320C0 0 640 0 325 320" stroke="fuchsia"/>
+        </svg>
+        """,
+    )
+    expect run_command("check hall.json a.svg b.svg") == reported("""
+      frame 0: 1 of 2 strokes in 56 of 200 points; darkened 0 as forbidden, 0 as stopped
+        dropped stroke 1 "moon" (importance 0)
+      frame 1: 1 of 2 strokes in 56 of 200 points; darkened 0 as forbidden, 0 as stopped
+        dropped stroke 1 "petal" (importance 0)
+      """)
+  })
+}
+
+fn stem_with(more: Str) -> Text {
+  """
+    <svg viewBox="0 0 640 640">
+    <line id="stem" x1="320" y1="320" x2="320" y2="360" stroke="green" data-importance="1"/>
+    {more}
+    </svg>
+    """
+}
+
+test "refused artwork is named, and nothing is written" with scenarios {
+  with_tool(() => {
+    write_hall(1000)
+    write_file("a.svg", stem_with(""))
+    write_file("b.svg", stem_with(`<text x="10" y="50" fill="red">Hello</text>`))
+    write_file("torn.svg", stem_with(`<path d="M10 10L200 200 300" stroke="red"/>`))
+    expect run_command("pack hall.json a.svg b.svg -o out.ild")
+      == refused(1, "b.svg: line 3: <text>: only paths, basic shapes and groups can be drawn")
+    expect run_command("pack hall.json a.svg torn.svg -o out.ild")
+      == refused(1, `torn.svg: line 3: <path>: malformed path data at "300"`)
+    expect run_command("pack hall.json a.svg c.svg -o out.ild")
+      == refused(2, `"c.svg": no such file or folder`)
+    expect read_file_bytes("out.ild") is none
+
+    expect run_command("preview hall.json a.svg -o ./a.svg")
+      == refused(2, "the output would overwrite a.svg")
+    expect read_file("a.svg") == stem_with("")
+  })
+}
+
+test "a show needs a frame, which may be artwork" with scenarios {
+  with_tool(() => {
+    write_hall(1000)
+    write_file("a.svg", stem_with(""))
+    expect run_command("check hall.json")
+      == refused(1, `hall.json: "frames": must have 1 to 65535 frames`)
+    expect run_command("preview hall.json a.svg a.svg -o a.png --size 16 --frame 1")
+      == CommandResult {}
+    expect run_command("preview hall.json a.svg a.svg -o a.png --frame 2")
+      == refused(2, "--frame must be 0 to 1 for this show")
+  })
+}
+
+test "straight shapes give the same report and bytes as strokes in the show" with scenarios {
+  with_tool(() => {
+    size = each(200, 1000)
+    write_hall(size, """
+      \{"strokes": [
+        \{"name": "stem", "importance": 1, "colors": ["#008000"], "points": [[0, 0], [0, -4000]]},
+        \{"colors": ["#ff0000"], "closed": true,
+         "points": [[-2000, 2000], [2000, 2000], [2000, -2000], [-2000, -2000]]},
+        \{"name": "loop", "colors": ["#0000ff"],
+         "points": [[0, 0], [8000, 0], [8000, 0], [0, 9000], [0, 0]]}]}
+      """)
+    written = run_command("pack hall.json -o written.ild")
+
+    write_hall(size)
+    write_file("a.svg", stem_with("""
+      <rect x="300" y="300" width="40" height="40" fill="red"/>
+      <polyline id="loop" points="320,320 400,320 400,320 320,230 320,320" stroke="blue"/>
+      """))
+    expect written.exit_code == 0 and run_command("pack hall.json a.svg -o drawn.ild") == written
+    expect read_file_bytes("drawn.ild") == read_file_bytes("written.ild")
+  })
+}

@@ -15,7 +15,7 @@ pub data Responses { x: Response, y: Response }
 pub data Drawing { strokes: List<Stroke> }
 
 // The stream's format has 16 bits for the count.
-pub type Drawings = List<Drawing> where 1 <= it.size <= 65_535, "must have 1 to 65535 frames"
+pub type Drawings = List<Drawing> where 1 <= it.size <= 65_535
 
 pub data Show { points_per_second: Hertz, planner: Planner, frames: Drawings }
 
@@ -29,7 +29,6 @@ data WrittenStroke {
 }
 
 data WrittenFrame { strokes: List<WrittenStroke> }
-type WrittenFrames = List<WrittenFrame> where 1 <= it.size <= 65_535, "must have 1 to 65535 frames"
 
 // `forbidden` has no default, so that leaving it out can't pass for a safe room.
 pub data ShowFile {
@@ -39,7 +38,7 @@ pub data ShowFile {
   tolerance: Tolerance = 256,
   min_speed: Speed = 4,
   forbidden: List<Area>,
-  frames: WrittenFrames,
+  frames: List<WrittenFrame>,
 }
   where mirrors.x.can_run_at(points_per_second) and mirrors.y.can_run_at(points_per_second),
     "points_per_second must be 4 to 200 times each mirror's hertz"
@@ -48,11 +47,18 @@ ShowFile is Json
 
 pub fn parse(source: [u8]) -> ShowFile { json.decode_strict<ShowFile>(source) }
 
-pub fn ShowFile.into_show(take self) -> Show {
+// Adds the artwork's frames after the file's own. Returns none if that makes none, or too many.
+pub fn ShowFile.into_show(take self, take artwork: List<Drawing>) -> Show? {
+  claim (result is not none) == (1 <= old @frames.size + old artwork.size <= 65_535)
+  claim if result is some(show) {
+    show.planner == (old self).planner() and show.frames[old @frames.size..] == old artwork
+  }
+
   bench = @planner()
   var frames = List<Drawing>()
   for frame in take @frames { frames.push(frame.into_drawing()) }
-  Show { points_per_second: @points_per_second, planner: bench, frames }
+  frames.append(artwork)
+  Show { points_per_second: @points_per_second, planner: bench, frames: try Drawings.of(frames) }
 }
 
 fn WrittenFrame.into_drawing(take self) -> Drawing {
