@@ -42,3 +42,23 @@ write_show(65535, [{"strokes": crowd}], mirrors={"x": sluggish, "y": sluggish}, 
 report = subprocess.check_output([PROGRAM, "check", "show.json"], text=True)
 kept = int(report.splitlines()[1].split()[2])
 assert kept > 250 and kept + report.count("dropped") == len(crowd), kept
+
+
+def write_svg(name, body):
+    pathlib.Path(name).write_text(f'<svg viewBox="0 0 640 640" stroke="red">{body}</svg>')
+
+
+# Artwork counts toward the most frames.
+write_svg("a.svg", '<circle cx="320" cy="320" r="3"/>')
+write_show(60, [{"strokes": []}] * 64535)
+report = subprocess.check_output([PROGRAM, "check", "show.json"] + ["a.svg"] * 1000, text=True)
+assert report.splitlines()[-1].startswith("frame 65534: 1 of 1 strokes")
+run = subprocess.run([PROGRAM, "check", "show.json"] + ["a.svg"] * 1001, capture_output=True, text=True)
+assert run.returncode == 1 and "1 to 65535 frames" in run.stderr, run.stderr
+
+# One shape of very many pieces, deep in groups, is dropped whole.
+curls = "".join(f"M{rng.randint(0, 640)} {rng.randint(0, 640)}q5 9 9 0" for _ in range(100_000))
+write_svg("deep.svg", '<line x2="9"/>' + "<g>" * 100_000 + f'<path d="{curls}"/>' + "</g>" * 100_000)
+write_show(65535, [])
+report = subprocess.check_output([PROGRAM, "check", "show.json", "deep.svg"], text=True)
+assert "1 of 2 strokes" in report and report.count("dropped") == 1, report

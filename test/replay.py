@@ -4,6 +4,7 @@
 The stream is played on mirrors in floating point, with its frames repeated and out of order, and the
 preview is read with zlib.
 """
+import cmath
 import json
 import math
 import os
@@ -128,6 +129,79 @@ def check_sluggish_mirrors(damping_percent, tolerance):
             assert any(abs(spot - complex(*corner)) <= tolerance for spot in spots), (outline, corner)
 
 
+def bezier(*controls):
+    last = len(controls) - 1
+    return lambda t: sum(
+        math.comb(last, at) * t**at * (1 - t) ** (last - at) * control for at, control in enumerate(controls)
+    )
+
+
+def arc(center, radius, start=0, turns=1):
+    return lambda t: center + cmath.rect(radius, math.tau * (start + turns * t))
+
+
+def balloon_outlines():
+    """Returns places all along the true curves of examples/balloon.svg, on the field, by color."""
+    corners = [13 + 198j, -13 + 198j, -13 + 184j, 13 + 184j]
+    rounds = [arc(center, 9, at / 4, 1 / 4) for at, center in enumerate(corners)]
+    balloon = {
+        "#ff8000": [
+            bezier(-25 + 140j, -40 + 95j, -100 + 60j, -100),
+            arc(0, 100, 1 / 2, 1 / 2),
+            bezier(100, 100 + 60j, 40 + 95j, 25 + 140j),
+            bezier(25 + 140j, -25 + 140j),
+        ],
+        "#ff0000": [lambda t: complex(42 * math.cos(math.tau * t), 20 + 120 * math.sin(math.tau * t))],
+        "#ffffff": [bezier(-25 + 140j, -16 + 175j), bezier(25 + 140j, 16 + 175j)],
+        "#ffff00": rounds + [bezier(rounds[at - 1](1), rounds[at](0)) for at in range(4)],
+    }
+    scenery = {
+        "#00ffff": [arc(600 + 90j, 55)],
+        "#00ff00": [
+            bezier(-40 + 440j, 80 + 380j, 200 + 425j),
+            bezier(200 + 425j, 320 + 470j, 440 + 415j),
+            bezier(440 + 415j, 560 + 360j, 700 + 430j),
+        ],
+    }
+    outlines = {}
+    for group, shift, turn in [(balloon, 240 + 150j, cmath.rect(1, math.radians(8))), (scenery, 0j, 1)]:
+        for color, curves in group.items():
+            places = [shift + turn * curve(step / 500) - (320 + 240j) for curve in curves for step in range(501)]
+            outlines[color] = [100 * place.conjugate() for place in places if abs(place.real) <= 320]
+    return outlines
+
+
+def check_near(places, others, margin):
+    latest = others[0]
+    for place in places:
+        if abs(place - latest) > margin:
+            latest = min(others, key=lambda other: abs(place - other))
+            assert abs(place - latest) <= margin, place
+
+
+def check_artwork():
+    hall, svg = EXAMPLE.with_name("hall.json"), EXAMPLE.with_name("balloon.svg")
+    report = subprocess.check_output([PROGRAM, "pack", hall, svg, "-o", "balloon.ild"], text=True)
+    assert "6 of 6 strokes" in report and "gaps" not in report, report
+    [frame] = read_frames(pathlib.Path("balloon.ild").read_bytes())
+
+    show = json.loads(hall.read_text())
+    across, up = (Mirror(show["mirrors"][axis], show["points_per_second"]) for axis in "xy")
+    light = {}
+    for x, y, color in frame * 2:
+        for _ in range(TICKS):
+            across.tick(x)
+            up.tick(y)
+            if color is not None:
+                light.setdefault(color, []).append(complex(across.position, up.position))
+
+    outlines = balloon_outlines()
+    assert light.keys() == outlines.keys()
+    for color, places in outlines.items():
+        check_near(light[color], places, 256 * 9 / 8)
+        check_near(places, light[color], 256 * 9 / 8)
+
+
 def check_preview():
     subprocess.check_call([PROGRAM, "preview", EXAMPLE, "-o", "show.png", "--size", "200"])
     file = pathlib.Path("show.png").read_bytes()
@@ -152,4 +226,5 @@ ringing = {"hertz": 1500, "damping_percent": 25}
 check_stream({**example, "tolerance": 6000, "min_speed": 100, "mirrors": {"x": ringing, "y": ringing}})
 check_sluggish_mirrors(damping_percent=100, tolerance=16)
 check_sluggish_mirrors(damping_percent=150, tolerance=64)
+check_artwork()
 check_preview()
