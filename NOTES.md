@@ -32,7 +32,7 @@
 - A point is dark if the beam would be further than the tolerance from its edge.
 - The room in a frame decides whether a stroke is kept, and not how it's drawn. One that has to be
   flown is dropped if its flights don't fit, and isn't drawn with gaps instead.
-- If even flights leave a gap, or would overfill the largest frame by themselves, the whole stroke is
+- If even flights leave a gap, or would overfill the largest frame by themselves, the whole piece is
   drawn with pauses, and reported.
 - The mirrors have end stops at the edges of the field, so the beam never leaves it.
 - Leaving the center and parking there count toward a frame's points. Spare points are dark, and
@@ -44,7 +44,7 @@
 - A stroke uses its points even where an area hides it, or its color is black.
 - An open stroke may be drawn from either end, and a closed one from any of its points.
 - If the usual spacing would step over an edge that's longer than the tolerance and lose its color, or
-  would miss a dash between two points of the same color, the whole stroke or flight is drawn at half
+  would miss a dash between two points of the same color, the whole piece or flight is drawn at half
   the tolerance, or twice `min_speed` if that's more. That takes up to three times the points.
 - An edge that's no longer than the tolerance may get a neighbor's color.
 - There are no dots: a stroke with no length counts as kept, but draws nothing. Details that are

@@ -10,6 +10,7 @@ each frame, and previews of what they'd draw.
     tmp/mirror-bench pack examples/regatta.json -o tmp/regatta.ild
     tmp/mirror-bench preview examples/regatta.json -o tmp/regatta.png
     tmp/mirror-bench preview examples/regatta.json -o tmp/frame.png --frame 3 --size 900 --overlay
+    tmp/mirror-bench preview examples/hall.json examples/balloon.svg -o tmp/balloon.png
 
 - `check` reports how full each frame is, how many points were darkened, and which strokes were lost
   or have gaps.
@@ -17,8 +18,8 @@ each frame, and previews of what they'd draw.
 - `preview` plays the same points on the mirrors, and writes an animated PNG, from 16 to 2048 pixels
   wide. `--overlay` adds the forbidden areas and the dark beam's path.
 
-It exits with 1 for a mistake in the show, 2 for a wrong argument or an unreadable file, and 3 if it
-can't write.
+It exits with 1 for a mistake in the show or the artwork, 2 for a wrong argument or an unreadable
+file, and 3 if it can't write.
 
 The guarantees are about the simulated beam. Real mirrors will differ, so a real projector still
 needs its own safety equipment.
@@ -52,7 +53,7 @@ Coordinates are whole units from -32768 to 32767, and y points up.
 | Field | Meaning |
 |-|-|
 | `points_per_second` | Up to 1,000,000, and 4 to 200 times each mirror's `hertz`. |
-| `points_per_frame`, `frames` | 1 to 65,535 of each, which is what ILDA can hold. |
+| `points_per_frame`, `frames` | 1 to 65,535 of each, which is what ILDA can hold. Each SVG file counts as a frame. |
 | `mirrors` | Each is a damped spring, with a natural frequency and 10 to 200% of critical damping. |
 | `tolerance` | How far the light may stray from an outline: 16 to 32,767 units, or 256 if left out. More fits in a frame if it's raised. To see hurried mirrors wobble, try 6000 with 25% damping. |
 | `min_speed` | The beam has stopped if neither mirror is moving this fast: 1 to 65,535 units a point, or 4 if left out. |
@@ -60,12 +61,37 @@ Coordinates are whole units from -32768 to 32767, and y points up.
 | `colors` | A stroke's edges take these in turn, and start again when they run out. |
 | `importance` | The lowest goes first from a crowded frame. It's 0 if left out. `name` and `closed` are optional too. |
 
+## Artwork
+
+Each command takes SVG files after the show, and each file adds a frame after the show's own. The
+show's `frames` may then be `[]`, as they are here:
+
+    tmp/mirror-bench pack examples/hall.json examples/balloon.svg -o tmp/balloon.ild
+
+- **Shapes** are `path`, `line`, `polyline`, `polygon`, `rect`, `circle` and `ellipse`, in nested `g`,
+  with any `transform`. Lengths are plain numbers or `px`.
+- **The `viewBox`** is centered on the field, upright, and its longer side runs from -32000 to 32000.
+  What's outside it is cut off. Curves become edges, to within an eighth of the tolerance.
+- **A shape's color** is its `stroke`, or its `fill` if the stroke is missing, `none` or black. Write
+  `#f80`, `#ff8000`, `rgb(255,128,0)` or one of the sixteen basic names, as an attribute or in `style`.
+  Only outlines are drawn, and widths, dashes, markers, filters and partial opacity are ignored.
+- **A shape is left out** if it's only black, has no length inside the `viewBox`, or is hidden by
+  `display`, `visibility` or an `opacity` of 0. So are `defs`, `title`, `desc`, `metadata` and editors'
+  own elements.
+- **Every other shape is one stroke,** however many pieces it has. They're numbered from 0 in the
+  file's order, and named by their `id`. Set `data-importance` on a shape or a group to rank them.
+- **A file is refused** for any other visible element, such as `text`, `image` or `use`, so convert those
+  to paths. It's also refused for a `style` element, a `clip-path` or `mask` on what's drawn, a needed
+  color that can't be read, such as a gradient, a missing or empty `viewBox`, or malformed XML, numbers,
+  transforms or path data.
+
 ## Flights and gaps
 
 Sluggish mirrors creep into a pause, and a creeping beam is dark. If that would leave a gap in a
 stroke that's bigger than the tolerance, the stroke is flown: the beam takes a run-up in the dark,
 and passes its ends and awkward corners at speed. That can take several times as many points.
-A stroke is also flown if pauses would miss a short dash at an end or a corner.
+A stroke is also flown if pauses would miss a short dash at an end or a corner. Each piece of a
+shape is paused or flown by itself.
 
 If flying doesn't help, the stroke is drawn with its gaps, and the report names it. Expect that only
 if the spacing is under four times `min_speed`, the field's border leaves no room for a run-up, or the
@@ -73,7 +99,8 @@ flights wouldn't fit in 65,535 points. Raise the tolerance, lower `min_speed`, o
 
 ## What's proved
 
-These are about the finished frame, and take the simulated mirrors as the truth about the beam.
+These are about the finished frame, and take the simulated mirrors as the truth about the beam. They
+hold for artwork too, once it has become edges. A stroke in the show has just one piece.
 
 - Throughout every lit point, the beam is moving and is outside every forbidden area, even between
   the simulation's steps.
@@ -81,13 +108,13 @@ These are about the finished frame, and take the simulated mirrors as the truth 
   colors and blanking.
 - Each stroke is either kept or dropped, and none that's dropped is more important than one that's
   kept.
-- Each kept stroke has its own stretch of the frame, and all the rest is dark. So dropped strokes
-  aren't drawn, and travel between strokes isn't lit. A stretch doesn't begin until each mirror is
-  within a quarter of the tolerance of an end of the stroke, or any point of a loop. A flown stroke's
-  may begin further off, by the length of its run-up.
-- All of the light in that stretch is within the tolerance of one of that stroke's edges, and has that
+- Every piece of every kept stroke has its own stretch of the frame, and all the rest is dark. So a
+  stroke is kept or dropped whole, and travel between strokes or pieces isn't lit. A stretch doesn't
+  begin until each mirror is within a quarter of the tolerance of an end of the piece, or any point of
+  a loop. A flown piece's may begin further off, by the length of its run-up.
+- All of the light in that stretch is within the tolerance of one of that piece's edges, and has that
   edge's color, at every step of the simulation.
-- Unless a kept stroke is marked as having gaps, its light comes within the tolerance of both ends of
+- Unless a kept piece is marked as having gaps, its light comes within the tolerance of both ends of
   every edge that has a length and isn't black. If the edge is longer than the tolerance, that light
   has the edge's own color. The one other excuse is a forbidden area that the interlock finds in the
   beam's way. A beam that's too slow is no excuse.
@@ -96,9 +123,9 @@ These are about the finished frame, and take the simulated mirrors as the truth 
 ## What's checked as it runs
 
 - That each frame leaves the mirrors at rest in the center, which playing in any order relies on, and
-  that an open stroke is entered at an end. The program stops if either is false.
+  that an open piece is entered at an end. The program stops if either is false.
 - That each point keeps to its edge, and that each end of an edge gets its light. The proofs rest on
-  these checks: a point that strays is darkened, and a stroke with an unlit end is flown or marked.
+  these checks: a point that strays is darkened, and a piece with an unlit end is flown or marked.
 
 ## What's only tested
 
@@ -108,11 +135,16 @@ These are about the finished frame, and take the simulated mirrors as the truth 
 - A polygon that isn't convex is refused. The proof that areas stay dark relies on that.
 - The interlock doesn't find an area in the way of a beam that's far from it.
 - A stroke isn't dropped when there's room for it, within the limits in NOTES.md.
+- Artwork's edges and its true outlines inside the `viewBox` are within an eighth of the tolerance of
+  each other. That's worked out in floating point. So of the nine eighths that a shape's light may
+  stray, eight are proved and one is tested.
+- Reading an SVG file, including which pieces make up each stroke.
 - The order of the strokes, reading a show, the stream's headers, the report and the previews.
 
 ## The code
 
 Start at src/planner.stet. It orders strokes with tour.stet, turns them into points with tracer.stet,
 and passes those to interlock.stet, which has the last word on what's lit. fidelity.stet says what the
-planner's claims mean by drawing a stroke, and src/lemmas has the longer proofs. On four cores, packing
-65,535 frames like the example's (129 million points) takes about 15 seconds and 600 MB.
+planner's claims mean by drawing a stroke, and src/lemmas has the longer proofs. artwork.stet turns an
+SVG file into strokes, with the modules in src/svg. On four cores, packing 65,535 frames like the
+regatta's (129 million points) takes 15 to 20 seconds and 600 MB.
