@@ -73,12 +73,7 @@ fn gather_pieces(drawing: [Stroke], indexes: [Int]) -> List<Piece> {
   claim result == all_pieces(drawing, indexes)
 
   var pieces = List<Piece>()
-  for at, index in indexes {
-    invariant pieces == all_pieces(drawing, indexes[..at])
-
-    pieces.extend(drawing[index].pieces)
-  }
-
+  for index in indexes { pieces.extend(drawing[index].pieces) }
   pieces
 }
 
