@@ -1,10 +1,10 @@
 # Notes
 
 ## Open questions
-- Should a `stroke-opacity` or `fill-opacity` of 0 hide that color? The ticket names only `opacity`, so
-  for now they're skipped like other attributes, and the shape is drawn.
-- Should `transform-origin` be refused? It moves a shape in a browser, but the ticket says to skip
-  other attributes, so for now it's skipped.
+- Should rule 5 make an exception for oversize strokes? The ticket says to fit the others as though
+  an oversize stroke had never been there, but doesn't mention importance, and rule 5 forbids keeping
+  a stroke that matters less than a dropped one. For now rule 5 wins, so a backdrop that's ranked
+  above everything else still blanks its frame. One that's ranked the same or lower doesn't.
 
 ## Rules that must always hold
 1. The beam is dark wherever it really is in a forbidden area, even if it only overshot into it.
@@ -21,6 +21,9 @@
     `viewBox`.
 11. All of this holds for artwork as it does for a show's strokes, and still holds when frames are
     repeated, or played in another order.
+12. An oversize stroke in a crowded frame gives no light, and uses none of the frame's points.
+13. A frame that fits whole, or has no oversize stroke, gives the same report and bytes as it would
+    if oversize strokes weren't looked for.
 
 ## Other rules
 - An area includes its border.
@@ -37,10 +40,15 @@
 - The mirrors have end stops at the edges of the field, so the beam never leaves it.
 - Leaving the center and parking there count toward a frame's points. Spare points are dark, and
   spent parked.
-- A stroke that's too long for a frame, even alone, takes every less important stroke with it.
-- Of two equally important strokes, the later one in the file is dropped first.
-- A crowded frame keeps a number of strokes such that the next one wouldn't fit. It's found by
-  bisection, so a larger number that fits only by a luckier order may be missed.
+- A stroke is oversize if it would be dropped from a frame that held nothing else. A crowded frame
+  drops each of those, and the others get the same points as they would without them. But if that
+  would keep a stroke that matters less than an oversize one, all that matter less are dropped too.
+- An oversize stroke can fit in company, by a luckier order. It's kept if the whole frame fits.
+- Of two equally important strokes that aren't oversize, the later one in the file is dropped first.
+- A crowded frame keeps a number of the remaining strokes such that the next one wouldn't fit. It's
+  found by bisection, so a larger number that fits only by a luckier order may be missed.
+- Dropped strokes are reported from the least important up, and the later of two equals first,
+  whether or not they're oversize.
 - A stroke uses its points even where an area hides it, or its color is black.
 - An open stroke may be drawn from either end, and a closed one from any of its points.
 - If the usual spacing would step over an edge that's longer than the tolerance and lose its color, or
@@ -60,6 +68,11 @@
   it, and halves round away from the center. A shape that rounds to one point is a stroke with no length.
 - A child with `visibility="visible"` shows in a group whose `visibility` hides it. Nothing undoes a
   group's `display` or `opacity`.
+- A `stroke-opacity` or `fill-opacity` is read like `opacity`: it may be a percentage, less than 0 is
+  0, and a malformed one is refused even if no shape needs it. It's inherited apart from its color.
+- A `transform-origin` is refused only on an element that has its own `transform`, other than `none`,
+  and only where a `clip-path` would be. So a shape that the `transform` alone puts outside the
+  `viewBox` is left out, and isn't refused.
 - A transform that flattens a shape, such as `scale(1,0)`, hides it. One on the root acts like a
   group's. One in `style` wins, and may use `px` and `deg`.
 - A hidden shape's geometry isn't read. A black one's is, but it may use any unit, as a backdrop with
