@@ -74,6 +74,7 @@ show's `frames` may then be `[]`, as they are here:
   What's outside it is cut off. Curves become edges, to within an eighth of the tolerance.
 - **A shape's color** is its `stroke`, or its `fill` if the stroke is missing, `none` or black. Write
   `#f80`, `#ff8000`, `rgb(255,128,0)` or one of the sixteen basic names, as an attribute or in `style`.
+  A `stroke-opacity` or `fill-opacity` of 0 makes that color `none`, and a child can override it.
   Only outlines are drawn, and widths, dashes, markers, filters and partial opacity are ignored.
 - **A shape is left out** if it's only black, has no length inside the `viewBox`, or is hidden by
   `display`, `visibility` or an `opacity` of 0. So are `defs`, `title`, `desc`, `metadata` and editors'

@@ -4,7 +4,6 @@ import ./samples { dark }
 import ./strokes { Piece, Stroke }
 import ./svg/elements { Element }
 import ./svg/faults { Fault }
-import ./svg/paints
 import ./svg/shapes { Kind }
 import ./svg/styles { Style }
 import ./svg/views { View }
@@ -71,7 +70,7 @@ fn Reader.enter(edit self, element: Element) -> Parent? {
 }
 
 fn stroke_of(kind: Kind, element: Element, style: Style, view: View) -> Stroke? {
-  paint = paints.choose(style.stroke, style.fill)
+  paint = style.paint()
   if paint == :color(dark) {
     // A black backdrop often has a width of 100%, which isn't a mistake.
     _ = shapes.outline(kind, element) catch :unknown_unit(_, _) { [] }

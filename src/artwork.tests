@@ -33,6 +33,7 @@ test "what's black, empty, hidden or not for drawing is left out" {
   body = each(
     "<rect width='100%' height='100%'/>",
     "<line x2='9' fill='none' mask='url(#a)'/>",
+    "<rect width='100%' height='100%' fill='url(#a)' fill-opacity='0' mask='url(#b)'/>",
     "<line stroke='red'/>",
     "<g clip-path='url(#a)'><line x2='-9' stroke='url(#b)'/></g>",
     "<g display='none'><text/><path d='?' fill='red'/></g>",

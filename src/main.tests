@@ -321,3 +321,26 @@ test "straight shapes give the same report and bytes as strokes in the show" wit
     expect read_file_bytes("drawn.ild") == read_file_bytes("written.ild")
   })
 }
+
+test "a stroke or a fill whose opacity is 0 isn't drawn" with scenarios {
+  with_tool(() => {
+    write_hall(1000)
+    write_file(
+      "a.svg",
+      """
+        <svg xmlns="http://www.w3.org/2000/svg" viewBox="0 0 640 640">
+        <rect id="handle" x="100" y="100" width="100" height="100"
+          style="fill:#fff;fill-opacity:0"/>
+        <g stroke="red" stroke-opacity="0">
+        <line id="guide" x1="100" y1="300" x2="500" y2="300"/>
+        <line id="stem" x1="320" y1="320" x2="320" y2="360" stroke-opacity="0.5"/>
+        <polygon id="leaf" points="320,320 380,280 360,330" fill="green"/>
+        </g>
+        </svg>
+        """,
+    )
+    expect run_command("check hall.json a.svg") == reported("""
+      frame 0: 2 of 2 strokes in 140 of 1000 points; darkened 0 as forbidden, 0 as stopped
+      """)
+  })
+}

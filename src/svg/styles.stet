@@ -10,6 +10,8 @@ import ./transforms { Transform }
 pub data Style {
   stroke: Paint = :color(dark),
   fill: Paint = :color(dark),
+  is_stroke_transparent: Bool = false,
+  is_fill_transparent: Bool = false,
   is_visible: Bool = true,
   importance: Int = 0,
   transform: Transform = transforms.identity,
@@ -22,7 +24,7 @@ type Properties { element: read Element, declared: Map<Text, Text> }
 // Returns none if the child is hidden in a way that nothing inside it can undo.
 pub fn Style.of_child(self, child: Element) -> Style? fails Fault {
   own = Properties { element: child, declared: declarations(child.attributes.get("style") else "") }
-  if own.keyword("display") == "none" or own.is_transparent() { return none }
+  if own.keyword("display") == "none" or own.is_transparent("opacity") == true { return none }
   transform = @transform.after(own.transform())
   if transform.is_flat { return none }
 
@@ -35,11 +37,21 @@ pub fn Style.of_child(self, child: Element) -> Style? fails Fault {
   Style {
     stroke: own.paint("stroke") else @stroke,
     fill: own.paint("fill") else @fill,
+    is_stroke_transparent: own.is_transparent("stroke-opacity") else @is_stroke_transparent,
+    is_fill_transparent: own.is_transparent("fill-opacity") else @is_fill_transparent,
     is_visible,
     importance: own.importance() else @importance,
     transform,
     clipped_by: own.clipped_by() else @clipped_by,
   }
+}
+
+// The paint that the beam takes. A transparent one counts as `none`.
+pub fn Style.paint(self) -> Paint {
+  paints.choose(
+    if @is_stroke_transparent { :color(dark) } else { @stroke },
+    if @is_fill_transparent { :color(dark) } else { @fill },
+  )
 }
 
 // As in CSS, the last one of a name wins, unless an earlier one is more important.
@@ -65,9 +77,10 @@ fn Properties.keyword(self, name: Str) -> Text? { @get(name)?.lower_ascii() }
 
 fn Properties.paint(self, name: Str) -> Paint? { Paint(name, try @get(name)) }
 
-fn Properties.is_transparent(self) -> Bool {
-  text = @get("opacity") else return false
-  opacity = text.trim_suffix("%").to_float() else fail Fault.malformed("opacity", text)
+// Whether one of the three opacities is 0, or none if the element doesn't set it.
+fn Properties.is_transparent(self, name: Str) -> Bool? {
+  text = try @get(name)
+  opacity = text.trim_suffix("%").to_float() else fail Fault.malformed(name, text)
   opacity <= 0.0
 }
 

@@ -28,6 +28,23 @@ test "only visibility can be undone inside a group" {
   expect style_of("opacity='.01'", "display='none' style='display:inline'")?.is_visible == true
 }
 
+test "a color whose opacity is 0 counts as none, unless a child overrides that" {
+  (group, own, color) = each(
+    ("", "stroke-opacity='0'", blue),
+    ("", "fill-opacity='0'", red),
+    ("", "stroke-opacity='.01' fill-opacity='0'", red),
+    ("", "stroke-opacity='1' style='stroke-opacity: 0% '", blue),
+    ("stroke-opacity='-1'", "stroke='url(#a)'", blue),
+    ("stroke-opacity='0'", "stroke-opacity='inherit'", blue),
+    ("stroke-opacity='0'", "stroke-opacity='50%'", red),
+    ("stroke-opacity='0'", "style='fill-opacity:0.0'", dark),
+    ("stroke-opacity='0' fill-opacity='0'", "fill='red' opacity='1'", dark),
+    ("stroke-opacity='0' fill-opacity='0'", "fill-opacity='0.5'", blue),
+  )
+
+  expect style_of("stroke='red' fill='blue' {group}", own)?.paint() == Paint.color(color)
+}
+
 expect style_of("data-importance='5'", "")?.importance == 5
 expect style_of("data-importance='5'", "data-importance='-1'")?.importance == -1
 expect style_of("mask='url(#a)'", "mask='none'")?.clipped_by == "mask"
@@ -39,6 +56,13 @@ expect style_of(
 )?.transform == transforms.parse("scale(2) translate(5)")
 
 test "a malformed property is refused" {
-  (name, value) = each(("opacity", "half"), ("data-importance", "1.5"), ("transform", "scale("))
+  (name, value) = each(
+    ("opacity", "half"),
+    ("stroke-opacity", "half"),
+    ("fill-opacity", "0px"),
+    ("data-importance", "1.5"),
+    ("transform", "scale("),
+  )
+
   expect style_of("{name}='{value}'", "") fails Fault.malformed(name, value)
 }
