@@ -82,9 +82,9 @@ show's `frames` may then be `[]`, as they are here:
 - **Every other shape is one stroke,** however many pieces it has. They're numbered from 0 in the
   file's order, and named by their `id`. Set `data-importance` on a shape or a group to rank them.
 - **A file is refused** for any other visible element, such as `text`, `image` or `use`, so convert those
-  to paths. It's also refused for a `style` element, a `clip-path` or `mask` on what's drawn, a needed
-  color that can't be read, such as a gradient, a missing or empty `viewBox`, or malformed XML, numbers,
-  transforms or path data.
+  to paths. It's also refused for a `style` element, a `clip-path` or `mask` on what's drawn, a
+  `transform` with a `transform-origin` there, a needed color that can't be read, such as a gradient, a
+  missing or empty `viewBox`, or malformed XML, numbers, transforms or path data.
 
 ## Flights and gaps
 

@@ -79,7 +79,7 @@ fn stroke_of(kind: Kind, element: Element, style: Style, view: View) -> Stroke? 
 
   runs = view.place(shapes.outline(kind, element), style.transform)
   if runs.is_empty() { return none }
-  if style.clipped_by is some(property) { fail Fault.clipped(property) }
+  if style.effect is some(effect) { fail Fault.unsupported_effect(effect) }
   color = match paint {
     :color(known) => known
     :unknown(fault) => fail fault

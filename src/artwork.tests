@@ -67,6 +67,41 @@ test outcome {
   "<path d='M0 0L1'/>"                                    => `<path>: malformed path data at "L1"`
 }
 
+test "a transform with a transform-origin is refused just where a clip-path is" {
+  both = each(
+    "transform='scale(2)' transform-origin='center'",
+    "transform='scale(2)' style='Transform-Origin:0 0'",
+    "style='transform:scale(2)' transform-origin='5 5'",
+    "style='transform:scale(2);transform-origin:50% 50%'",
+  )
+
+  (body, is_refused) = each(
+    ("<line x2='9' stroke='red' HERE/>", true),
+    ("<g HERE><g transform='scale(3)'><line x2='9' stroke='red'/></g></g>", true),
+    ("<g HERE/><line x2='9' stroke='red'/>", false),
+    ("<line x2='9' HERE/>", false),
+    ("<line x2='-9' stroke='red' HERE/>", false),
+    ("<g HERE><line x2='9' stroke='red' visibility='hidden'/></g>", false),
+    ("<defs><line x2='9' stroke='red' HERE/></defs>", false),
+  )
+
+  found = outcome(body.replace("HERE", both))
+  clipped = outcome(body.replace("HERE", "transform='scale(2)' clip-path='url(#a)'"))
+  expect found == clipped.replace("clip-path", "transform with a transform-origin")
+  expect found.contains("transform-origin") == is_refused
+}
+
+test "a transform-origin does nothing without a transform on the same element" {
+  (group, own) = each(
+    ("", "transform-origin='center'"),
+    ("", "transform-origin='center' transform='scale(2)' style='transform:none'"),
+    ("transform-origin='center'", "transform='scale(2)'"),
+    ("transform='scale(2)'", "transform-origin='center'"),
+  )
+
+  expect outcome("<g {group}><line x2='9' stroke='red' {own}/></g>") == "- 0 #ff0000 1"
+}
+
 test outcome_of_file {
   "\n<svg width='9' height='9'/>" => "line 2: <svg>: the viewBox is missing or empty"
   "<g viewBox='0 0 9 9'/>"        => "line 1: <g>: the root element must be <svg>"

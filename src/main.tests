@@ -344,3 +344,24 @@ test "a stroke or a fill whose opacity is 0 isn't drawn" with scenarios {
       """)
   })
 }
+
+test "a shape that's turned around a transform-origin is refused" with scenarios {
+  with_tool(() => {
+    write_hall(1000)
+    write_file(
+      "a.svg",
+      """
+        <svg xmlns="http://www.w3.org/2000/svg" viewBox="0 0 640 640">
+        <g transform="rotate(90)" style="transform-origin:320px 320px">
+        <line id="hand" x1="320" y1="320" x2="320" y2="200" stroke="red"/>
+        <line id="pin" x1="100" y1="-100" x2="200" y2="-100" stroke="red"/>
+        </g>
+        </svg>
+        """,
+    )
+    message = "a transform with a transform-origin on a shape or its group isn't supported"
+    expect run_command("pack hall.json a.svg -o out.ild")
+      == refused(1, "a.svg: line 4: <line>: {message}")
+    expect read_file_bytes("out.ild") is none
+  })
+}

@@ -10,7 +10,7 @@ pub type Fault =
   | unknown_unit(Text, Text)
   | negative(Text, Text)
   | unknown_color(Text, Text)
-  | clipped(property: Text)
+  | unsupported_effect(Text)
   | unsupported
   | misplaced
   | wrong_root
@@ -24,7 +24,7 @@ pub fn Fault.message(self) -> Text {
     :unknown_unit(name, value) => "{name} {excerpt(value)} must be a plain number or px"
     :negative(name, value) => "{name} {excerpt(value)} can't be negative"
     :unknown_color(name, value) => "can't read the {name} color {excerpt(value)}"
-    :clipped(property) => "a {property} on a shape or its group isn't supported"
+    :unsupported_effect(effect) => "a {effect} on a shape or its group isn't supported"
     :unsupported => "only paths, basic shapes and groups can be drawn"
     :misplaced => "it can only be drawn inside groups"
     :wrong_root => "the root element must be <svg>"

@@ -6,7 +6,8 @@ import ./faults { Fault }
 import ./paints { Paint }
 import ./transforms { Transform }
 
-// `clipped_by` names a `clip-path` or `mask` that's on the element or on a group around it.
+// `effect` names something on the element, or on a group around it, that would change how a shape
+// looks and can't be drawn.
 pub data Style {
   stroke: Paint = :color(dark),
   fill: Paint = :color(dark),
@@ -15,7 +16,7 @@ pub data Style {
   is_visible: Bool = true,
   importance: Int = 0,
   transform: Transform = transforms.identity,
-  clipped_by: Text? = none,
+  effect: Text? = none,
 }
 
 // `declared` is what the element's `style` attribute has.
@@ -42,7 +43,7 @@ pub fn Style.of_child(self, child: Element) -> Style? fails Fault {
     is_visible,
     importance: own.importance() else @importance,
     transform,
-    clipped_by: own.clipped_by() else @clipped_by,
+    effect: own.effect() else @effect,
   }
 }
 
@@ -75,6 +76,8 @@ fn Properties.get(self, name: Str) -> Text? {
 
 fn Properties.keyword(self, name: Str) -> Text? { @get(name)?.lower_ascii() }
 
+fn Properties.has(self, name: Str) -> Bool { (@keyword(name) else "none") != "none" }
+
 fn Properties.paint(self, name: Str) -> Paint? { Paint(name, try @get(name)) }
 
 // Whether one of the three opacities is 0, or none if the element doesn't set it.
@@ -95,6 +98,7 @@ fn Properties.importance(self) -> Int? {
   text.trim().to_int() else fail Fault.malformed("data-importance", text)
 }
 
-fn Properties.clipped_by(self) -> Text? {
-  ["clip-path", "mask"].first_where(name => (@keyword(name) else "none") != "none")
+fn Properties.effect(self) -> Text? {
+  if @has("transform-origin") and @has("transform") { return "transform with a transform-origin" }
+  ["clip-path", "mask"].first_where(name => @has(name))
 }

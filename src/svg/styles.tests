@@ -47,8 +47,8 @@ test "a color whose opacity is 0 counts as none, unless a child overrides that" 
 
 expect style_of("data-importance='5'", "")?.importance == 5
 expect style_of("data-importance='5'", "data-importance='-1'")?.importance == -1
-expect style_of("mask='url(#a)'", "mask='none'")?.clipped_by == "mask"
-expect style_of("clip-path='none'", "")?.clipped_by is none
+expect style_of("mask='url(#a)'", "mask='none'")?.effect == "mask"
+expect style_of("clip-path='none'", "")?.effect is none
 
 expect style_of(
   "transform='scale(2)'",
