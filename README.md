@@ -86,6 +86,16 @@ show's `frames` may then be `[]`, as they are here:
   `transform` with a `transform-origin` there, a needed color that can't be read, such as a gradient, a
   missing or empty `viewBox`, or malformed XML, numbers, transforms or path data.
 
+## Crowded frames
+
+A frame that can't hold all of its strokes first drops each *oversize* one, which wouldn't fit even
+alone, such as a backdrop. The others are fitted as though it had never been there, from the most
+important down, until one doesn't fit.
+
+A frame never keeps a stroke that matters less than one that it drops. So an oversize stroke spares
+those that are ranked the same or higher, but still takes the lower ones with it. Don't rank a
+backdrop above what's in front of it.
+
 ## Flights and gaps
 
 Sluggish mirrors creep into a pause, and a creeping beam is dark. If that would leave a gap in a

@@ -365,3 +365,106 @@ test "a shape that's turned around a transform-origin is refused" with scenarios
     expect read_file_bytes("out.ild") is none
   })
 }
+
+const boat = """
+  <polygon id="hull" points="220,360 420,360 380,420 260,420" stroke="#f80"/>
+  <polygon id="sail" points="320,340 320,160 410,340" stroke="white"/>
+  """
+
+test "an oversize backdrop is dropped, and the rest is drawn as it is without it" with scenarios {
+  with_tool(() => {
+    write_hall(1000)
+    start = `<svg xmlns="http://www.w3.org/2000/svg" viewBox="0 0 640 640">`
+    sky = `<rect id="sky" width="640" height="640" fill="navy"/>`
+    write_file("a.svg", "{start}{sky}{boat}</svg>")
+    write_file("b.svg", "{start}{boat}</svg>")
+    expect run_command("pack hall.json a.svg -o out.ild") == reported("""
+      frame 0: 2 of 3 strokes in 502 of 1000 points; darkened 0 as forbidden, 1 as stopped
+        dropped stroke 0 "sky" (importance 0)
+      """)
+
+    command = each("pack hall.json", "preview --size 32 hall.json")
+    for name in ["a", "b"] {
+      expect run_command("{command} {name}.svg -o {name}").exit_code == 0
+    }
+
+    expect read_file_bytes("a") == read_file_bytes("b")
+  })
+}
+
+const border = `"name": "border", "colors": ["#00ff00"], "closed": true, `
+  + `"points": [[-18000, -18000], [18000, -18000], [18000, 18000], [-18000, 18000]]`
+
+const flag = `"name": "flag", "colors": ["#ff0000"], "points": [[0, 8000], [4000, 7000], [0, 6000]]`
+const mast = `"name": "mast", "colors": ["#00ff00"], "points": [[0, 0], [0, 8000]]`
+
+test "oversize strokes are reported in the usual order, and may be all there is" with scenarios {
+  with_tool(() => {
+    sea = `"name": "sea", "colors": ["#0000ff"], `
+      + `"points": [[-30000, -5000], [30000, -5000], [-30000, -9000]]`
+    write_hall(400, """
+      \{"strokes": [\{"importance": 1, {border}}, \{"importance": 1, {flag}},
+                   \{"importance": 1, {sea}}, \{"importance": 2, {mast}}]},
+      \{"strokes": [\{"importance": 1, {border}}, \{"importance": 1, {sea}}]}
+      """)
+    expect run_command("check hall.json") == reported("""
+      frame 0: 2 of 4 strokes in 125 of 400 points; darkened 0 as forbidden, 0 as stopped
+        dropped stroke 2 "sea" (importance 1)
+        dropped stroke 0 "border" (importance 1)
+      frame 1: 0 of 2 strokes in 0 of 400 points; darkened 0 as forbidden, 0 as stopped
+        dropped stroke 1 "sea" (importance 1)
+        dropped stroke 0 "border" (importance 1)
+      """)
+  })
+}
+
+test "a stroke that fits only by itself still ends the fitting" with scenarios {
+  with_tool(() => {
+    write_hall(400, """
+      \{"strokes": [\{{mast}}, \{{border}}, \{{flag}},
+        \{"name": "cloud", "colors": ["#00ff00"], "closed": true,
+         "points": [[-14000, 12000], [14000, 12000], [14000, 16000], [-14000, 16000]]},
+        \{"name": "spark", "colors": ["#00ff00"], "points": [[1000, 1000], [2000, 1000]]}]}
+      """)
+    expect run_command("check hall.json") == reported("""
+      frame 0: 2 of 5 strokes in 125 of 400 points; darkened 0 as forbidden, 0 as stopped
+        dropped stroke 4 "spark" (importance 0)
+        dropped stroke 3 "cloud" (importance 0)
+        dropped stroke 1 "border" (importance 0)
+      """)
+  })
+}
+
+test "a stroke that exactly fills the frame isn't oversize" with scenarios {
+  with_tool(() => {
+    (size, needed, lost) = each((191, 191, `1 "spark"`), (190, 56, `0 "ray"`))
+    write_hall(size, """
+      \{"strokes": [
+        \{"name": "ray", "colors": ["#00ff00"], "points": [[-15000, 3000], [15000, 3000]]},
+        \{"name": "spark", "colors": ["#00ff00"], "points": [[1000, 1000], [3000, 1000]]}]}
+      """)
+    expect run_command("check hall.json") == reported("""
+      frame 0: 1 of 2 strokes in {needed} of {size} points; darkened 0 as forbidden, 0 as stopped
+        dropped stroke {lost} (importance 0)
+      """)
+  })
+}
+
+test "a shape is oversize if its pieces don't fit together" with scenarios {
+  with_tool(() => {
+    write_hall(320)
+    write_file(
+      "a.svg",
+      """
+        <svg xmlns="http://www.w3.org/2000/svg" viewBox="0 0 640 640">
+        <path id="O" d="M270 270h100v100h-100z m10 10h80v80h-80z" fill="red"/>
+        <path id="I" d="M240 280V360" stroke="red"/>
+        </svg>
+        """,
+    )
+    expect run_command("check hall.json a.svg") == reported("""
+      frame 0: 1 of 2 strokes in 92 of 320 points; darkened 0 as forbidden, 0 as stopped
+        dropped stroke 0 "O" (importance 0)
+      """)
+  })
+}

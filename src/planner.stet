@@ -28,6 +28,12 @@ pub data Plan { frame: Frame, kept: List<Int>, legs: List<Leg>, dropped: List<In
 // The samples that draw some pieces, and each piece's leg.
 data Tracing { samples: List<Sample> = [], legs: List<Leg> = [] }
 
+// Some strokes that fit together, with the most important first.
+data Fit { kept: List<Int>, tracing: Tracing }
+
+// The leading strokes of a ranking, each tried alone. Both lists keep its order.
+data Sifted { oversize: List<Int> = [], others: List<Int> = [] }
+
 pub fn Planner.plan(self, drawing: [Stroke]) -> Plan {
   claim result.frame.samples.size == @frame_size
   claim @projector.plays_safely(result.frame.samples)
@@ -47,8 +53,8 @@ pub fn Planner.plan(self, drawing: [Stroke]) -> Plan {
   claim is_dark_between(result.frame.samples, result.legs)
 
   ranking = rank(drawing)
-  (count, Tracing { samples: traced, legs }) = @trace_most(drawing, ranking)
-  spec pieces = all_pieces(drawing, ranking[..count])
+  Fit { kept, tracing: Tracing { samples: traced, legs } } = @choose(drawing, ranking)
+  spec pieces = all_pieces(drawing, kept)
   padding = List.filled(@frame_size - traced.size, Sample { aim: field.center, color: dark })
   spec padded = traced + padding
   frame = @projector.make_safe(traced + padding) else panic("a traced frame parks the mirrors")
@@ -57,7 +63,7 @@ pub fn Planner.plan(self, drawing: [Stroke]) -> Plan {
     interlock_spares_leg(self, padded, frame.samples, pieces[at], legs[at])
   }
 
-  Plan { frame, kept: ranking[..count], legs, dropped: ranking[count..], needed: traced.size }
+  Plan { frame, kept, legs, dropped: without(ranking, kept), needed: traced.size }
 }
 
 pub spec fn Planner.showing(self, played: [Sample]) -> Showing {
@@ -90,11 +96,54 @@ fn rank(drawing: [Stroke]) -> List<Int> {
   List.filled_by(drawing.size, index => index).sorted_by(index => -i128(drawing[index].importance))
 }
 
-// Traces as many of the leading strokes as fit, such that one more wouldn't, and counts them.
+fn without(ranking: [Int], kept: [Int]) -> List<Int> {
+  left_out = Set.of(kept)
+  ranking.filter(index => not left_out.has(index))
+}
+
+// A crowded frame drops its oversize strokes, and fits the others as if those weren't there.
+fn Planner.choose(self, drawing: [Stroke], ranking: [Int]) -> Fit {
+  // This comes first, since an oversize stroke may fit in company, by a luckier order.
+  var fit = @trace_most(drawing, ranking)
+  if fit.kept.size == ranking.size { return fit }
+
+  // `trace_most` never looks past the first of its doubled counts that's too many. Sifting only
+  // that far gives the same fit as sifting all of a huge drawing.
+  var sifted = Sifted {}, count = first_try
+  loop {
+    @sift(drawing, ranking, count, edit sifted)
+    if not sifted.oversize.is_empty() { fit = @trace_most(drawing, sifted.others) }
+    if fit.kept.size < count { break }
+    count *= 2
+  }
+
+  // No stroke may be kept that matters less than a dropped one, even an oversize one.
+  foremost = sifted.oversize.first() else return fit
+  least = drawing[foremost].importance
+  if fit.kept.all(index => drawing[index].importance >= least) { return fit }
+  @trace_most(drawing, sifted.others.filter(index => drawing[index].importance >= least))
+}
+
+// Goes on through the ranking until `count` strokes aren't oversize, or it runs out.
+fn Planner.sift(self, drawing: [Stroke], ranking: [Int], count: Int, edit sifted: Sifted) {
+  for index in ranking[sifted.oversize.size + sifted.others.size..] {
+    if sifted.others.size == count { break }
+    if @is_oversize(drawing[index]) {
+      sifted.oversize.push(index)
+    } else {
+      sifted.others.push(index)
+    }
+  }
+}
+
+// Whether a stroke would be dropped from a frame that held nothing else.
+fn Planner.is_oversize(self, stroke: Stroke) -> Bool { @try_tracing(stroke.pieces) is none }
+
+// Traces as many of the leading strokes as fit, such that one more wouldn't.
 // Each try is ordered afresh, since losing a stroke changes the best way around the others.
-fn Planner.trace_most(self, drawing: [Stroke], ranking: [Int]) -> (Size, Tracing) {
-  claim result.0 <= ranking.size
-    and @is_drawn(result.1.samples, result.1.legs, all_pieces(drawing, ranking[..result.0]))
+fn Planner.trace_most(self, drawing: [Stroke], ranking: [Int]) -> Fit {
+  claim result.kept.is_prefix_of(ranking)
+  claim @is_drawn(result.tracing.samples, result.tracing.legs, all_pieces(drawing, result.kept))
 
   var fitting = 0, traced = Tracing {}, too_many = ranking.size + 1
   var count = min(ranking.size, first_try)
@@ -113,7 +162,7 @@ fn Planner.trace_most(self, drawing: [Stroke], ranking: [Int]) -> (Size, Tracing
     }
   }
 
-  (fitting, traced)
+  Fit { kept: ranking[..fitting], tracing: traced }
 }
 
 fn Planner.try_tracing(self, pieces: [Piece]) -> Tracing? {

@@ -49,10 +49,124 @@ test "a frame that's one point short loses a whole stroke" {
     == planner(needed - 1).plan([line(2)]).frame.samples
 }
 
+const speck = Stroke { pieces: [polyline([Point(0, 0), Point(500, 0)])] }
+
 test "a stroke that can never fit takes the less important ones with it" {
-  speck = Stroke { pieces: [polyline([Point(0, 0), Point(500, 0)])] }
   expect planner(60).plan([speck]).kept == [0]
   expect planner(60).plan([line(1), speck]).kept.is_empty()
+}
+
+test "an oversize stroke spares those that matter as much as it does, and no others" {
+  drawing = [line(0), Stroke { ..speck, importance: -1 }, speck, line(-2), speck]
+  plan = planner(120).plan(drawing)
+  expect plan.kept == [2, 4] and plan.dropped == [0, 1, 3]
+  expect plan.frame.samples == planner(120).plan([speck, speck]).frame.samples
+  expect planner(120).plan(drawing[1..]).kept == [1, 3, 0]
+}
+
+// A stroke through some points, which are given in thousands of units.
+fn sketch(points: [(Int, Int)], importance: Int = 0, closed: Bool = false) -> Stroke {
+  piece = polyline(points.map(((x, y)) => Point(1000 * x, 1000 * y)))
+  Stroke { importance, pieces: [Piece { ..piece, closed }] }
+}
+
+// It takes no points, but can change the order of the other strokes.
+fn dot(x: Int, y: Int, importance: Int = 0) -> Stroke { sketch([(x, y), (x, y)], importance) }
+
+test "an oversize stroke that fits in company is kept, unless the frame is crowded" {
+  (bench, lucky) = (planner(70), sketch([(-15, -11), (-16, -11)]))
+  expect bench.plan([lucky]).dropped == [0]
+  expect bench.plan([dot(-5, 7), lucky]).kept == [0, 1]
+  expect bench.plan([dot(-5, 7), lucky, line(0)]).kept == [0]
+}
+
+fn is_dropped_alone(bench: Planner, stroke: Stroke) -> Bool { bench.plan([stroke]).kept.is_empty() }
+
+// The plain way to plan a crowded frame: take out the oversize strokes, and plan what's left.
+fn expect_plain_fit(bench: Planner, drawing: [Stroke]) -> Plan {
+  plan = bench.plan(drawing)
+  all = List.filled_by(drawing.size, index => index)
+  oversize = all.filter(index => is_dropped_alone(bench, drawing[index]))
+  is_outranked =
+    drawing.map(stroke => oversize.any(index => drawing[index].importance > stroke.importance))
+
+  var others = all.filter(index => not oversize.has(index))
+  var plain = bench.plan(others.map(index => drawing[index]))
+  if plain.kept.any(at => is_outranked[others[at]]) {
+    others.retain(index => not is_outranked[index])
+    plain = bench.plan(others.map(index => drawing[index]))
+  }
+
+  expect plan.kept == plain.kept.map(at => others[at])
+  expect plan.frame.samples == plain.frame.samples and plan.legs == plain.legs
+  expect plan.needed == plain.needed
+  expect plan.dropped == all
+    .filter(index => not plan.kept.has(index))
+    .sorted_by(index => (-drawing[index].importance, index))
+  plan
+}
+
+test "a crowded frame is fitted as though it had no oversize strokes" (seed: u32) {
+  var rng = random.new(seed), drawing = scattered_strokes(seed, rng.below(12))
+  if rng.chance(0.5) {
+    for edit stroke in drawing { stroke.importance = 0 }
+  }
+
+  // Each of its pieces fits alone in the larger frames, but all of them never do.
+  for _ in 0..rng.between(1, 3) {
+    pieces = List.filled(4, line(0).pieces[0])
+    drawing.insert(rng.below(drawing.size + 1), Stroke { importance: rng.between(-2, 2), pieces })
+  }
+
+  _ = expect_plain_fit(planner(log_between(edit rng, 50, 600)), drawing)
+}
+
+test "an oversize stroke that comes after the fitting ends doesn't steer the bisection" {
+  drawing = [
+    sketch([(-12, -6), (-11, -6), (-11, -7)], closed: true),
+    sketch([(-7, 16), (-5, 17), (-3, 14)]),
+    dot(4, 3),
+    sketch([(-6, -2), (-17, 2), (-8, -2)]),
+    sketch([(12, 0), (10, -1), (11, -2)], closed: true),
+    sketch([(2, 11), (-5, 20)]),
+    line(0),
+    line(0),
+  ]
+
+  // The first three fit only by a lucky order, since the first two don't.
+  expect planner(130).plan(drawing[..2]).kept == [0]
+  expect expect_plain_fit(planner(130), drawing).kept == [0, 1, 2]
+}
+
+test "a fit stands if it keeps nothing that an oversize stroke outranks" {
+  drawing = [
+    sketch([(0, -5), (-1, -3), (-2, -7)]),
+    sketch([(14, -7), (13, -6)]),
+    line(0),
+    dot(-14, 12),
+    sketch([(-7, 8), (-7, 7)]),
+    sketch([(-3, -2), (-2, -3), (-2, -2)], -1, closed: true),
+    sketch([(-2, 13), (-2, 15), (-1, 13)], -2, closed: true),
+  ]
+
+  // Without the last two, the bisection would miss the lucky order.
+  expect planner(110).plan(drawing[..5]).kept == [0]
+  expect expect_plain_fit(planner(110), drawing).kept == [0, 1, 3]
+}
+
+test "oversize strokes are found on both sides of the count that's tried at first" {
+  dots = List.filled(first_try + each(-2, -1, 0, 1), dot(0, 0))
+  lead = List.filled(each(0, 1), line(0))
+  plan = planner(60).plan(lead + dots + [line(0), speck, line(0)])
+  start = lead.size + dots.size
+  expect plan.dropped[lead.size..] == [start, start + 2]
+  expect plan.kept.size == dots.size + 1 and plan.kept.last() == start + 1
+}
+
+// The stroke that ended the fitting, if one did, is the first that nothing oversize accounts for.
+fn first_crowded_out(bench: Planner, drawing: [Stroke], plan: Plan) -> Int? {
+  next = try plan.dropped.first_where(index => not is_dropped_alone(bench, drawing[index]))
+  if drawing[next].importance < drawing[plan.dropped[0]].importance { none } else { next }
 }
 
 test "an empty drawing is a dark frame" {
@@ -72,7 +186,7 @@ test "just the kept strokes are lit, one after another" (seed: u32, frame_size: 
   lit.dedup()
   expect lit.sorted() == plan.kept.sorted()
 
-  if plan.dropped.first() is some(next) {
+  if first_crowded_out(planner(frame_size), drawing, plan) is some(next) {
     one_more = (plan.kept + [next]).map(index => drawing[index])
     expect planner(2000).plan(one_more).needed > frame_size
   }
@@ -99,13 +213,13 @@ test "a frame can keep more strokes than are tried at first" {
 }
 
 test "a loop that's shorter than the spacing is still lit" {
-  speck = Piece {
+  ring = Piece {
     colors: [red],
     closed: true,
     points: each([Point(26_699, -4950), Point(26_665, -4763)], [field.center, Point(100, 0)]),
   }
 
-  expect planner(200).plan(strokes_of([speck])).frame.samples.count(sample => sample.is_lit()) >= 3
+  expect planner(200).plan(strokes_of([ring])).frame.samples.count(sample => sample.is_lit()) >= 3
 }
 
 // The finished frame lights all of each kept stroke, and nothing else.
@@ -134,7 +248,7 @@ test "a stroke's pieces are all drawn or all dropped" (seed: u32, frame_size: Sm
   })
 
   plan = expect_faithful(planner(frame_size), drawing)
-  if plan.dropped.first() is some(next) {
+  if first_crowded_out(planner(frame_size), drawing, plan) is some(next) {
     one_more = (plan.kept + [next]).map(index => drawing[index])
     expect planner(3000).plan(one_more).needed > frame_size
   }

@@ -43,6 +43,12 @@ report = subprocess.check_output([PROGRAM, "check", "show.json"], text=True)
 kept = int(report.splitlines()[1].split()[2])
 assert kept > 250 and kept + report.count("dropped") == len(crowd), kept
 
+# Every one of these oversize strokes has to be tried alone, to get to the dash behind them.
+sea = {"colors": ["#000080"], "points": [[-30000, 0], [30000, 0]]}
+write_show(100, [{"strokes": [sea] * 100_000 + [dash(0, 0)]}])
+report = subprocess.check_output([PROGRAM, "check", "show.json"], text=True)
+assert "1 of 100001 strokes" in report and report.count("dropped") == 100_000, report[:200]
+
 
 def write_svg(name, body):
     pathlib.Path(name).write_text(f'<svg viewBox="0 0 640 640" stroke="red">{body}</svg>')
