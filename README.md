@@ -119,6 +119,9 @@ hold for artwork too, once it has become edges. A stroke in the show has just on
   colors and blanking.
 - Each stroke is either kept or dropped, and none that's dropped is more important than one that's
   kept.
+- A frame that drops anything drops every oversize stroke, and needs just as many points as its kept
+  strokes do by themselves. It keeps at least one stroke if any of its most important isn't oversize.
+- Looking for oversize strokes changes nothing in a frame that fits whole, or that has none.
 - Every piece of every kept stroke has its own stretch of the frame, and all the rest is dark. So a
   stroke is kept or dropped whole, and travel between strokes or pieces isn't lit. A stretch doesn't
   begin until each mirror is within a quarter of the tolerance of an end of the piece, or any point of
@@ -146,6 +149,8 @@ hold for artwork too, once it has become edges. A stroke in the show has just on
 - A polygon that isn't convex is refused. The proof that areas stay dark relies on that.
 - The interlock doesn't find an area in the way of a beam that's far from it.
 - A stroke isn't dropped when there's room for it, within the limits in NOTES.md.
+- Beside an oversize stroke, the same strokes are kept as without it, apart from any that it outranks,
+  and they get the same points.
 - Artwork's edges and its true outlines inside the `viewBox` are within an eighth of the tolerance of
   each other. That's worked out in floating point. So of the nine eighths that a shape's light may
   stray, eight are proved and one is tested.

@@ -1,6 +1,6 @@
 // Fits a drawing into a frame: chooses its strokes, orders and traces them, and hands the result to
 // the interlock.
-part lemmas/planner
+part lemmas/choice, lemmas/planner
 
 import ./fidelity { Showing, is_dark_between }
 import ./interlock { Frame, Projector, beam_after }
@@ -52,6 +52,25 @@ pub fn Planner.plan(self, drawing: [Stroke]) -> Plan {
 
   claim is_dark_between(result.frame.samples, result.legs)
 
+  // A stroke is oversize just if it's dropped when it's alone. A crowded frame keeps none of those.
+  claim if drawing.size == 1 { result.kept.is_empty() == @is_oversize(drawing[0]) }
+  claim result.dropped.is_empty() or every kept in result.kept { not @is_oversize(drawing[kept]) }
+
+  // Dropped strokes use no points: the frame needs just as many as the kept ones do by themselves.
+  claim if result.kept.is_empty() {
+    result.needed == 0
+  } else {
+    @try_tracing(gather_pieces(drawing, result.kept))?.samples.size == result.needed
+  }
+
+  // A frame isn't left empty if one of its most important strokes would fit.
+  claim if result.kept.is_empty() {
+    every at in 0..drawing.size {
+      @is_oversize(drawing[at])
+        or any other in drawing { other.importance > drawing[at].importance }
+    }
+  }
+
   ranking = rank(drawing)
   Fit { kept, tracing: Tracing { samples: traced, legs } } = @choose(drawing, ranking)
   spec pieces = all_pieces(drawing, kept)
@@ -86,31 +105,61 @@ fn gather_pieces(drawing: [Stroke], indexes: [Int]) -> List<Piece> {
 // The strokes' indexes, with the most important first. Of two equals, the earlier one comes first.
 fn rank(drawing: [Stroke]) -> List<Int> {
   claim is_permutation(result, range_list(0, drawing.size))
-  claim every index in result { 0 <= index < drawing.size }
-  claim every later in 0..result.size {
-    every earlier in 0..later {
-      drawing[result[later]].importance <= drawing[result[earlier]].importance
-    }
-  }
+  claim is_ranked(drawing, result)
 
   List.filled_by(drawing.size, index => index).sorted_by(index => -i128(drawing[index].importance))
 }
 
 fn without(ranking: [Int], kept: [Int]) -> List<Int> {
+  claim every index in result { ranking.has(index) and not kept.has(index) }
+  claim if ranking.all_distinct(index => index)
+      and kept.all_distinct(index => index)
+      and kept.all(index => ranking.has(index)) {
+    is_permutation(kept + result, ranking)
+  }
+
   left_out = Set.of(kept)
   ranking.filter(index => not left_out.has(index))
 }
 
 // A crowded frame drops its oversize strokes, and fits the others as if those weren't there.
 fn Planner.choose(self, drawing: [Stroke], ranking: [Int]) -> Fit {
+  proved require is_ranked(drawing, ranking)
+  claim @is_drawn(result.tracing.samples, result.tracing.legs, all_pieces(drawing, result.kept))
+  claim if result.kept.is_empty() {
+    result.tracing == Tracing {}
+  } else {
+    @try_tracing(gather_pieces(drawing, result.kept)) == result.tracing
+  }
+
+  claim leads(drawing, result.kept, ranking)
+  claim if ranking.size == 1 { result.kept.is_empty() == @is_oversize(drawing[ranking[0]]) }
+  claim result.kept == ranking or every kept in result.kept { not @is_oversize(drawing[kept]) }
+  claim if result.kept.is_empty() {
+    every index in ranking {
+      @is_oversize(drawing[index]) or drawing[index].importance < drawing[ranking[0]].importance
+    }
+  }
+
+  // A frame that fits whole, or has no oversize stroke, is left as `trace_most` has it.
+  claim if @trace_most(drawing, ranking).kept == ranking
+      or (every index in ranking { not @is_oversize(drawing[index]) }) {
+    result == @trace_most(drawing, ranking)
+  }
+
   // This comes first, since an oversize stroke may fit in company, by a luckier order.
   var fit = @trace_most(drawing, ranking)
+  spec unsifted = fit
+  proof prefix_leads(drawing, fit.kept, ranking)
   if fit.kept.size == ranking.size { return fit }
 
   // `trace_most` never looks past the first of its doubled counts that's too many. Sifting only
   // that far gives the same fit as sifting all of a huge drawing.
   var sifted = Sifted {}, count = first_try
   loop {
+    invariant @has_sifted(drawing, ranking, sifted) and sifted.others.size < count
+    invariant if sifted.oversize.is_empty() { fit == unsifted }
+
     @sift(drawing, ranking, count, edit sifted)
     if not sifted.oversize.is_empty() { fit = @trace_most(drawing, sifted.others) }
     if fit.kept.size < count { break }
@@ -120,14 +169,31 @@ fn Planner.choose(self, drawing: [Stroke], ranking: [Int]) -> Fit {
   // No stroke may be kept that matters less than a dropped one, even an oversize one.
   foremost = sifted.oversize.first() else return fit
   least = drawing[foremost].importance
-  if fit.kept.all(index => drawing[index].importance >= least) { return fit }
-  @trace_most(drawing, sifted.others.filter(index => drawing[index].importance >= least))
+  proof prefix_leads(drawing, fit.kept, sifted.others)
+  if fit.kept.any(index => drawing[index].importance < least) {
+    peers = sifted.others.filter(index => drawing[index].importance >= least)
+    fit = @trace_most(drawing, peers)
+    proof leads_the_lesser_too(drawing, sifted.others, least, peers, fit.kept)
+  }
+
+  proof leads_the_oversize_too(self, drawing, ranking, sifted, fit.kept)
+  fit
 }
 
 // Goes on through the ranking until `count` strokes aren't oversize, or it runs out.
 fn Planner.sift(self, drawing: [Stroke], ranking: [Int], count: Int, edit sifted: Sifted) {
-  for index in ranking[sifted.oversize.size + sifted.others.size..] {
+  proved require is_ranked(drawing, ranking) and @has_sifted(drawing, ranking, sifted)
+  proved require sifted.others.size <= count
+  claim @has_sifted(drawing, ranking, sifted) and sifted.others.size <= count
+  claim sifted.others.size == count or sifted.oversize.size + sifted.others.size == ranking.size
+  claim sifted.oversize.size >= old sifted.oversize.size
+
+  for at in sifted.oversize.size + sifted.others.size..ranking.size {
+    invariant at == sifted.oversize.size + sifted.others.size and sifted.others.size <= count
+    invariant @has_sifted(drawing, ranking, sifted)
+
     if sifted.others.size == count { break }
+    index = ranking[at]
     if @is_oversize(drawing[index]) {
       sifted.oversize.push(index)
     } else {
@@ -143,11 +209,35 @@ fn Planner.is_oversize(self, stroke: Stroke) -> Bool { @try_tracing(stroke.piece
 // Each try is ordered afresh, since losing a stroke changes the best way around the others.
 fn Planner.trace_most(self, drawing: [Stroke], ranking: [Int]) -> Fit {
   claim result.kept.is_prefix_of(ranking)
+  claim if result.kept.is_empty() {
+    result.tracing == Tracing {}
+  } else {
+    @try_tracing(gather_pieces(drawing, result.kept)) == result.tracing
+  }
+
+  claim if result.kept.size <= 1
+      and ranking.first() is some(first)
+      and drawing.get(first) is some(stroke) {
+    result.kept.is_empty() == @is_oversize(stroke)
+  }
+
   claim @is_drawn(result.tracing.samples, result.tracing.legs, all_pieces(drawing, result.kept))
 
   var fitting = 0, traced = Tracing {}, too_many = ranking.size + 1
   var count = min(ranking.size, first_try)
   while count > fitting {
+    invariant fitting <= count < too_many <= ranking.size + 1
+    invariant if fitting == 0 {
+      traced == Tracing {}
+    } else {
+      @try_tracing(gather_pieces(drawing, ranking[..fitting])) == traced
+    }
+
+    invariant count > fitting or fitting + 1 == too_many
+    invariant if ranking.first() is some(first) and drawing.get(first) is some(stroke) {
+      (fitting != 1 or not @is_oversize(stroke)) and (too_many != 1 or @is_oversize(stroke))
+    }
+
     if @try_tracing(gather_pieces(drawing, ranking[..count])) is some(more) {
       (fitting, traced) = (count, more)
     } else {
