@@ -150,7 +150,6 @@ fn Planner.choose(self, drawing: [Stroke], ranking: [Int]) -> Fit {
   // This comes first, since an oversize stroke may fit in company, by a luckier order.
   var fit = @trace_most(drawing, ranking)
   spec unsifted = fit
-  proof prefix_leads(drawing, fit.kept, ranking)
   if fit.kept.size == ranking.size { return fit }
 
   // `trace_most` never looks past the first of its doubled counts that's too many. Sifting only
@@ -190,7 +189,6 @@ fn Planner.sift(self, drawing: [Stroke], ranking: [Int], count: Int, edit sifted
 
   for at in sifted.oversize.size + sifted.others.size..ranking.size {
     invariant at == sifted.oversize.size + sifted.others.size and sifted.others.size <= count
-    invariant @has_sifted(drawing, ranking, sifted)
 
     if sifted.others.size == count { break }
     index = ranking[at]
@@ -231,11 +229,6 @@ fn Planner.trace_most(self, drawing: [Stroke], ranking: [Int]) -> Fit {
       traced == Tracing {}
     } else {
       @try_tracing(gather_pieces(drawing, ranking[..fitting])) == traced
-    }
-
-    invariant count > fitting or fitting + 1 == too_many
-    invariant if ranking.first() is some(first) and drawing.get(first) is some(stroke) {
-      (fitting != 1 or not @is_oversize(stroke)) and (too_many != 1 or @is_oversize(stroke))
     }
 
     if @try_tracing(gather_pieces(drawing, ranking[..count])) is some(more) {

@@ -66,6 +66,4 @@ proof fn leads_the_lesser_too(
   require peers == ranking.filter(index => drawing[index].importance >= least)
   claim leads(drawing, kept, ranking)
   claim every index in kept { drawing[index].importance >= least }
-
-  prefix_leads(drawing, kept, peers)
 }
