@@ -318,9 +318,9 @@ test "dashes that are in step with the spacing are lit all along the line" {
   }
 }
 
-test "any pattern of colors is lit all along its line" (seed: u32) {
+fn expect_pattern_is_lit(seed: u32) {
   var rng = random.new(seed)
-  var bench = planner(20_000, random_mirrors(edit rng), log_between(edit rng, 16, 100))
+  var bench = planner(65_535, random_mirrors(edit rng), log_between(edit rng, 16, 100))
   if bench.tuning.spacing < 4 { return }
   bench.projector.min_speed = log_between(edit rng, 1, bench.tuning.spacing / 4)
   stroke = dashed_line(edit rng, bench.tuning.spacing)
@@ -329,6 +329,9 @@ test "any pattern of colors is lit all along its line" (seed: u32) {
     expect plan.kept == [0] and plan.legs[0].outcome is not :broken
   }
 }
+
+test "any pattern of colors is lit all along its line" (seed: u32) { expect_pattern_is_lit(seed) }
+test "a pattern whose flights take 21,891 points is lit" { expect_pattern_is_lit(1_062_731_590) }
 
 test "mirrors that are too unlike to keep to a line go dark where they leave it" {
   // Even at one unit a point, one is 127 units behind the other.
