@@ -163,4 +163,5 @@ Start at src/planner.stet. It orders strokes with tour.stet, turns them into poi
 and passes those to interlock.stet, which has the last word on what's lit. fidelity.stet says what the
 planner's claims mean by drawing a stroke, and src/lemmas has the longer proofs. artwork.stet turns an
 SVG file into strokes, with the modules in src/svg. On four cores, packing 65,535 frames like the
-regatta's (129 million points) takes 15 to 20 seconds and 600 MB.
+regatta's (129 million points) takes 15 to 20 seconds and 600 MB, or about 30 seconds if each has
+an oversize backdrop.
