@@ -111,28 +111,34 @@ flights wouldn't fit in 65,535 points. Raise the tolerance, lower `min_speed`, o
 ## What's proved
 
 These are about the finished frame, and take the simulated mirrors as the truth about the beam. They
-hold for artwork too, once it has become edges. A stroke in the show has just one piece.
+hold for artwork too, once it has become edges. A *piece* is one unbroken part of a stroke. A stroke in
+the show has just one.
 
 - Throughout every lit point, the beam is moving and is outside every forbidden area, even between
   the simulation's steps.
 - A frame has exactly `points_per_frame` points, and its packed records have those points' positions,
   colors and blanking.
 - Each stroke is either kept or dropped, and none that's dropped is more important than one that's
-  kept.
-- A frame that drops anything drops every oversize stroke, and needs just as many points as its kept
-  strokes do by themselves. It keeps at least one stroke if any of its most important isn't oversize.
+  kept. Dropped strokes use none of the frame's points.
+- A frame that drops anything drops every oversize stroke. It drops everything only if all of its most
+  important strokes are oversize.
 - Looking for oversize strokes changes nothing in a frame that fits whole, or that has none.
-- Every piece of every kept stroke has its own stretch of the frame, and all the rest is dark. So a
-  stroke is kept or dropped whole, and travel between strokes or pieces isn't lit. A stretch doesn't
-  begin until each mirror is within a quarter of the tolerance of an end of the piece, or any point of
-  a loop. A flown piece's may begin further off, by the length of its run-up.
-- All of the light in that stretch is within the tolerance of one of that piece's edges, and has that
-  edge's color, at every step of the simulation.
+- Every piece of a kept stroke has its own stretch of the frame's points. All the rest is dark, so
+  dropped strokes give no light.
+- Travel to a piece is dark until each mirror is within a quarter of the tolerance of where the piece
+  begins. A flown piece is also allowed the length of its run-up.
+- All of a piece's light is within the tolerance of one of its edges, and has that edge's color, at
+  every step of the simulation.
 - Unless a kept piece is marked as having gaps, its light comes within the tolerance of both ends of
   every edge that has a length and isn't black. If the edge is longer than the tolerance, that light
-  has the edge's own color. The one other excuse is a forbidden area that the interlock finds in the
-  beam's way. A beam that's too slow is no excuse.
-- All of this still holds when frames are repeated or played in any order.
+  has the edge's own color. An end may still be dark if the program finds a forbidden area in the
+  beam's way.
+- All of this still holds when frames are repeated or played in any order, since each frame leaves
+  the mirrors at rest in the center. That last part is checked for every frame, as below.
+
+The proofs take the program's word for what fits, what's oversize and which pieces have gaps. They
+don't promise any light for a piece with gaps. So it's only tested that a stroke is kept when there's
+room, that it's then drawn whole, and that the report names it if it isn't.
 
 ## What's checked as it runs
 
@@ -147,10 +153,10 @@ hold for artwork too, once it has become edges. A stroke in the show has just on
 - Strokes are marked as having gaps only in the cases above, and those are still traced from end to end.
 - The light covers the edges between their ends, and a fine pattern isn't drawn in just one color.
 - A polygon that isn't convex is refused. The proof that areas stay dark relies on that.
-- The interlock doesn't find an area in the way of a beam that's far from it.
+- The program doesn't find an area in the way of a beam that's far from it.
 - A stroke isn't dropped when there's room for it, within the limits in NOTES.md.
-- Beside an oversize stroke, the same strokes are kept as without it, apart from any that it outranks,
-  and they get the same points.
+- Beside an oversize stroke, the same strokes are kept as without it, and they get the same points, so
+  long as it outranks none of them. If it does, a more important one may be lost too (see REVIEWS.md).
 - Artwork's edges and its true outlines inside the `viewBox` are within an eighth of the tolerance of
   each other. That's worked out in floating point. So of the nine eighths that a shape's light may
   stray, eight are proved and one is tested.
