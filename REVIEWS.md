@@ -74,3 +74,53 @@ The boat here is the one in the ticket's first case.
 - The opacity rules, odd XML and `style`, repeated JSON keys, flat polygons and a show cut short.
 - Output through links, onto the show and to a folder or a pipe. Previews with and without a backdrop.
 - 200,000-point strokes, 20,000 copies of one circle, and 100,000 dots.
+
+## 2027-01-08, second review, at 3275c60
+
+One small bug, in previews. The code is the same as in the review above, so its bugs and questions
+still stand, and weren't tried again. The cases use the same show as they do there.
+
+### Bug
+
+**4. `--overlay` can leave out a thin forbidden area altogether.**
+- Input: `preview show.json -o p.png --overlay`, with a stroke from `[0, 0]` to `[20000, 0]` and
+  `"forbidden": [{"rectangle": {"from": [10190, -30000], "to": [10280, 30000]}}]`, as for a cable.
+- Right: a tinted line down most of the picture. README.md says that `--overlay` adds the forbidden
+  areas, and it's the only way to see that an area is where it was meant to be.
+- Did: no pixel is tinted. The beam does go dark there, and `check` says "darkened 1 as forbidden".
+  The strip is a little narrower than a pixel, which is 102 units at the default size.
+
+### For the owner to decide
+
+7. **Should a file that's named by mistake as the output be replaced if it's artwork?** With the
+   output's name forgotten, `pack hall.json -o frames/*.svg` replaces the first drawing with the
+   stream, and exits with 0. That drawing is lost. Only the files that are read are protected.
+8. **Should `preview` say what was dropped?** At 100 points a frame, examples/balloon.svg gives a black
+   picture, prints nothing and exits with 0. `check` and `pack` name all six dropped strokes.
+9. **Should a `stroke-width` of 0 count as `none`, as a `stroke-opacity` of 0 now does?** Widths are
+   ignored, so `fill="none" stroke="red" stroke-width="0"` lights a shape that the artist can't see,
+   and `fill="red" stroke="white" stroke-width="0"` lights a red shape in white.
+10. **Should an element whose prefix isn't declared be refused?** `<svg:rect>` with no `xmlns:svg`, as
+    when it's pasted from another file, is skipped as an editor's: "0 of 0 strokes" and exit 0.
+11. **Should a dot affect the order of the others?** It draws nothing, but can cost a visible stroke.
+    In 104 points, the lines `[[-2000, 4000], [0, 3000]]` and `[[9000, -6000], [11000, -3000]]` both
+    fit. Put `[[-5000, -30000], [-5000, -30000]]` before them, and the second line is dropped. One dot
+    made 544 of 3,000 small frames longer, and 386 shorter.
+
+### What else was tried, with nothing found
+
+- 654 real SVG files, nearly all desktop icons. 582 were drawn whole, and 72 were refused for reasons
+  that README.md or NOTES.md gives. 200 of them were also checked on 60 settings of the mirrors.
+- 120,000 staircases, zigzags, spirals, noisy plots and retraced lines, with `min_speed` from 1 to 100.
+  None had gaps where README.md says that it shouldn't. A quarter were tried again in a frame of just
+  the points that they needed, and all of those fitted.
+- Raising the tolerance in 12 steps for 306 frames. At worst, one step cost a frame 5% more points.
+- Previews from 16 to 2048 pixels, read with separate code: checksums, the animation's numbering and
+  speed, and `--frame` against the same picture of the animation. The stream's first and last headers.
+- Malformed areas, such as two shapes in one, and the extremes of `tolerance` and `min_speed`.
+- `pack` ended by four signals, stopped by a limit on file size, and run three times at once to one
+  file. The output was always whole. A signal leaves a hidden partial file, until the next save.
+- Drawings that are hard to order (4,096 rings, 50,000 rays), a million-point line, 20 MB of embedded
+  data and 65,535 SVG files. Each took under 4 s.
+- 1,000 forbidden circles. They slow `pack` of 3,600 frames from 1.4 s to 14 s, and one picture with
+  `--overlay --size 2048` from 0.3 s to 24 s.
