@@ -286,6 +286,20 @@ test "refused artwork is named, and nothing is written" with scenarios {
   })
 }
 
+fn svg_refusal(out: Str) -> CommandResult { refused(2, "the output can't be an SVG file: {out}") }
+
+test "a drawing isn't replaced when the output's name is forgotten" with scenarios {
+  with_tool(() => {
+    write_hall(1000)
+    for name in ["01.svg", "02.svg"] { write_file(name, stem_with("")) }
+
+    // With only one drawing, the show is also left with no frames.
+    (command, rest) = (each("pack", "preview"), each("02.svg", ""))
+    expect run_command("{command} hall.json -o 01.svg {rest}") == svg_refusal("01.svg")
+    expect read_file("01.svg") == stem_with("")
+  })
+}
+
 test "a show needs a frame, which may be artwork" with scenarios {
   with_tool(() => {
     write_hall(1000)
