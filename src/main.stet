@@ -10,6 +10,10 @@ import ./preview
 import ./report
 import ./shows { Drawing, Show }
 
+// No command writes to a name that could be a drawing's.
+claim before io.save_with(path, _, _) { not path.display().lower_ascii().ends_with(".svg") }
+claim never uses files except [files.read, io.save_with]
+
 // Plans laser shows for a pair of sluggish mirrors.
 type Command =
   | check(show: cli.File, svg: List<cli.File>)       // report how each frame fits

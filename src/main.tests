@@ -300,6 +300,25 @@ test "a drawing isn't replaced when the output's name is forgotten" with scenari
   })
 }
 
+test "just the names that end in .svg are refused, in any case, and new or not" with scenarios {
+  with_tool(() => {
+    command = each("pack show.json", "preview show.json --size 16")
+    (out, is_svg) = each(
+      ("New.SVG", true),
+      ("./a.ild.sVg", true),
+      (".svg", true),
+      ("a.svg.ild", false),
+      ("svg", false),
+    )
+
+    if each(false, true) { write_file(out, "old") }
+    before = read_file_bytes(out)
+    ran = run_command("{command} -o {out}")
+    expect if is_svg { ran == svg_refusal(out) } else { ran.exit_code == 0 }
+    expect (read_file_bytes(out) == before) == is_svg
+  })
+}
+
 test "a show needs a frame, which may be artwork" with scenarios {
   with_tool(() => {
     write_hall(1000)
