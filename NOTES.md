@@ -24,6 +24,7 @@
 12. An oversize stroke in a crowded frame gives no light, and uses none of the frame's points.
 13. A frame that fits whole, or has no oversize stroke, gives the same report and bytes as it would
     if oversize strokes weren't looked for.
+14. No command writes to a name that ends in `.svg`.
 
 ## Other rules
 - An area includes its border.
@@ -60,6 +61,8 @@
 - A show with an unknown field is refused.
 - Control characters and direction marks in a stroke's name are escaped or replaced in the report.
 - An output file is replaced whole or not at all, and can't be the show or one of the SVG files.
+- An output's name is refused before anything is read. Only the name that's given counts, so a link
+  with another name is followed, even to a drawing that isn't being read.
 
 ### Artwork
 - A shape's pieces are ordered like separate strokes, so other strokes may be drawn between them.

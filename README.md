@@ -21,6 +21,10 @@ each frame, and previews of what they'd draw.
 It exits with 1 for a mistake in the show or the artwork, 2 for a wrong argument or an unreadable
 file, and 3 if it can't write.
 
+An output whose name ends in `.svg`, in any letter case, is a wrong argument, so forgetting the name
+in `-o NAME frames/*.svg` doesn't cost you a drawing. Other names are protected only if they're being
+read, as the show or as artwork. Any other file is replaced.
+
 The guarantees are about the simulated beam. Real mirrors will differ, so a real projector still
 needs its own safety equipment.
 
@@ -139,6 +143,9 @@ the show has just one.
 The proofs take the program's word for what fits, what's oversize and which pieces have gaps. They
 don't promise any light for a piece with gaps. So it's only tested that a stroke is kept when there's
 room, that it's then drawn whole, and that the report names it if it isn't.
+
+Apart from the frames, it's proved that no command saves to a name that ends in `.svg`. That's the
+name as it's given, and not where a link leads.
 
 ## What's checked as it runs
 

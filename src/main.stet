@@ -62,20 +62,30 @@ fn load(inputs: Inputs) -> Show {
   }
 }
 
+// If the name is left out of `-o NAME frames/*.svg`, the first drawing takes its place.
+fn output_path(out: cli.File) -> Path {
+  path = out.path()
+  if path.display().lower_ascii().ends_with(".svg") {
+    fail Failure.bad_arguments("the output can't be an SVG file: {out.text()}")
+  }
+
+  path
+}
+
 // A file is replaced whole or not at all, so a projector never gets part of a show.
-fn save(out: cli.File, inputs: Inputs, fill: fn(fn([u8]) fails io.Error) fails io.Error) {
+fn save(out: Path, inputs: Inputs, fill: fn(fn([u8]) fails io.Error) fails io.Error) {
   {
-    if io.is_same_file(out.path(), inputs.show.path()) {
+    if io.is_same_file(out, inputs.show.path()) {
       fail Failure.bad_arguments("the output would overwrite the show")
     }
 
     for file in inputs.svg {
-      if io.is_same_file(out.path(), file.path()) {
+      if io.is_same_file(out, file.path()) {
         fail Failure.bad_arguments("the output would overwrite {file.text()}")
       }
     }
 
-    io.save_with(out.path(), fill)
+    io.save_with(out, fill)
   } catch io.Error(e) {
     fail Failure.write_failed("{e}")
   }
@@ -104,10 +114,11 @@ fn plan_show<E>(show: Show, handle: fn(Int, Plan) fails E) -> Text {
 }
 
 fn pack_show(inputs: Inputs, options: Pack) {
+  out = output_path(options.out)
   show = load(inputs)
   frame_count = u16(show.frames.size)
   var text = ""
-  save(options.out, inputs, add => {
+  save(out, inputs, add => {
     text = plan_show(show, (index, plan) => add(ilda.pack(plan.frame, u16(index), frame_count)))
     add(ilda.ending(frame_count))
   })
@@ -117,6 +128,7 @@ fn pack_show(inputs: Inputs, options: Pack) {
 }
 
 fn preview_show(inputs: Inputs, options: Preview) {
+  out = output_path(options.out)
   show = load(inputs)
   last = show.frames.size - 1
   (start, end) = (options.frame else 0, options.frame else last)
@@ -124,7 +136,7 @@ fn preview_show(inputs: Inputs, options: Preview) {
     fail Failure.bad_arguments("--frame must be 0 to {last} for this show")
   }
 
-  save(options.out, inputs, add => {
+  save(out, inputs, add => {
     preview.write(show, show.frames[start..end + 1], options.size, options.overlay, add)
   })
 }

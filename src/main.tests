@@ -280,9 +280,13 @@ test "refused artwork is named, and nothing is written" with scenarios {
       == refused(2, `"c.svg": no such file or folder`)
     expect read_file_bytes("out.ild") is none
 
-    expect run_command("preview hall.json a.svg -o ./a.svg")
-      == refused(2, "the output would overwrite a.svg")
+    expect run_command("preview hall.json a.svg -o ./a.svg") == svg_refusal("./a.svg")
     expect read_file("a.svg") == stem_with("")
+
+    write_file("a.xml", stem_with(""))
+    expect run_command("preview hall.json a.xml -o ./a.xml")
+      == refused(2, "the output would overwrite a.xml")
+    expect read_file("a.xml") == stem_with("")
   })
 }
 
