@@ -257,6 +257,25 @@ test "a curve takes room for its whole length" with scenarios {
   })
 }
 
+test "an arc that ends where it begins draws nothing, but one with a tiny gap does" with scenarios {
+  with_tool(() => {
+    write_hall(1000)
+    for (name, path) in [
+      ("a.svg", "M30.1 30.1l.1 .1 .1 .1A10 10 0 1 0 30.3 30.3"),
+      ("b.svg", "M30 30a10 10 0 1 0 .00001 0"),
+      ("c.svg", "M20.1 30h.1h.1h.1h.1h.1h.1h.1A8 8 0 1 1 20.8 30V34"),
+    ] {
+      write_file(name, `<svg viewBox="0 0 64 64">` + "<path stroke='red' d='{path}'/></svg>")
+    }
+
+    expect run_command("check hall.json a.svg b.svg c.svg") == reported("""
+      frame 0: 1 of 1 strokes in 53 of 1000 points; darkened 0 as forbidden, 1 as stopped
+      frame 1: 1 of 1 strokes in 319 of 1000 points; darkened 0 as forbidden, 0 as stopped
+      frame 2: 1 of 1 strokes in 83 of 1000 points; darkened 0 as forbidden, 0 as stopped
+      """)
+  })
+}
+
 fn stem_with(more: Str) -> Text {
   """
     <svg viewBox="0 0 640 640">
