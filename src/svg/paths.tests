@@ -1,3 +1,6 @@
+import random
+import ../fixtures { log_between }
+
 // Each subpath's points, including its cubics' control points.
 fn points_of(text: Str) -> Text {
   parse(text)
@@ -37,6 +40,42 @@ expect parse("m1 1c1 2 3 4 5 5s3 3 1-5q3 6 6 0t6 0a2 1 30 101-1")
 test "an arc's arguments" {
   options = ArcOptions { radii: vec2(9.0, 7.0), tilt: 30.0, is_large: true, is_clockwise: false }
   expect parse("M0 0A9 7 30 1 0 3 4")[0].segments == [segments.arc(origin, vec2(3.0, 4.0), options)]
+}
+
+// A path of relative steps, and where it really ends. Its numbers are whole multiples of a power of
+// ten, such as "e-3", so they're added up exactly here.
+fn random_walk(edit rng: random.Rng, unit: Str) -> (Text, Int, Int) {
+  (reach, stride) = (log_between(edit rng, 1, 100_000_000), log_between(edit rng, 1, 10_000))
+  var x = rng.between(-reach, reach), y = rng.between(-reach, reach)
+  var text = "M{x}{unit} {y}{unit}"
+  for _ in 0..rng.between(1, 5) {
+    (across, down) = (rng.between(-stride, stride), rng.between(-stride, stride))
+    command = ["m", "l", "t", "q1 1 ", "c1 1 2 2 ", "a1 1 0 0 0 "][rng.below(6)]
+
+    // The errors of a repeated step don't cancel out.
+    count = log_between(edit rng, 1, 1000)
+    text.add("{command}{across}{unit} {down}{unit}".repeat(count))
+    (x, y) = (x + count * across, y + count * down)
+  }
+
+  // Here the error is far larger than the ends' own coordinates.
+  if rng.chance(0.25) { return ("{text}l{-x}{unit} {-y}{unit}", 0, 0) }
+  (text, x, y)
+}
+
+fn ends_in_an_arc(text: Str) -> Bool { parse(text).last()?.segments.last()?.bend is some(:arc(_)) }
+
+test "an arc is drawn just if its ends differ, by exact arithmetic" (seed: u32) {
+  var rng = random.new(seed)
+  unit = "e{rng.between(-12, 3)}"
+  (walk, x, y) = random_walk(edit rng, unit)
+  radius = "{log_between(edit rng, 1, 1_000_000)}{unit}"
+  for (across, down) in [(0, 0), (1, 0), (0, -1)] {
+    for (letter, end_x, end_y) in [("A", x + across, y + down), ("a", across, down)] {
+      expect ends_in_an_arc("{walk}{letter}{radius} {radius} 0 1 0 {end_x}{unit} {end_y}{unit}")
+        == (across != 0 or down != 0)
+    }
+  }
 }
 
 test "malformed data is refused, with its place" {
