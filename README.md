@@ -76,6 +76,10 @@ show's `frames` may then be `[]`, as they are here:
   with any `transform`. Lengths are plain numbers or `px`.
 - **The `viewBox`** is centered on the field, upright, and its longer side runs from -32000 to 32000.
   What's outside it is cut off. Curves become edges, to within an eighth of the tolerance.
+- **An arc** in a path draws nothing if its two ends are the same. To allow for rounding, they count
+  as the same if they're nearer than 10⁻¹⁵ times the sum of every x and y that the path has
+  stopped at since its last `M`, without their signs. So `M30 30a10 10 0 1 0 .00001 0` draws a circle,
+  since its limit is 10⁻¹⁵ × 120.
 - **A shape's color** is its `stroke`, or its `fill` if the stroke is missing, `none` or black. Write
   `#f80`, `#ff8000`, `rgb(255,128,0)` or one of the sixteen basic names, as an attribute or in `style`.
   A `stroke-opacity` or `fill-opacity` of 0 makes that color `none`, and a child can override it.

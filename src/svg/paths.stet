@@ -9,12 +9,17 @@ import ./transforms { Vector }
 
 const origin = vec2(0.0, 0.0)
 
+// A relative step rounds a coordinate by less than this share of its size before and after.
+const rounding_share = 1e-15
+
 // The last command's last control point, which a smooth curve of the same kind reflects.
 type Handle = missing | cubic(Vector) | quadratic(Vector)
 
+// `drift` is a bound on how far rounding has moved `place`.
 type Reader {
   input: Scanner,
   place: Vector = origin,
+  drift: F64 = 0.0,
   handle: Handle = :missing,
   current: List<Segment> = [],
   finished: List<Subpath> = [],
@@ -80,12 +85,17 @@ fn Reader.draw(edit self, letter: u8, arguments: [F64]) {
   (from, handle) = (@place, replace(edit @handle, :missing))
   base = if letter is 'a'..='z' { from } else { origin }
   command = letter.lower_ascii()
-  to = match command {
+  var to = match command {
     'h' => vec2(base.x + arguments[0], from.y)
     'v' => vec2(from.x, base.y + arguments[0])
     else => base + pair_at(arguments, arguments.size - 2)
   }
 
+  if letter == 'M' { @drift = 0.0 }
+  @drift += rounding_share * to.x.abs() + rounding_share * to.y.abs()
+
+  // An arc with the least gap is a whole circle, so rounding mustn't open one.
+  if command == 'a' and (to.x - from.x).hypot(to.y - from.y) < @drift { to = from }
   @place = to
   match command {
     'm' => @finish_subpath(closed: false)

@@ -78,6 +78,14 @@ test "an arc is drawn just if its ends differ, by exact arithmetic" (seed: u32) 
   }
 }
 
+// The limit that README.md gives.
+test ends_in_an_arc {
+  "M30 30a10 10 0 1 0 1e-13 0"               => false
+  "M30 30a10 10 0 1 0 1.4e-13 0"             => true
+  "M1e12 0H30V30a10 10 0 1 0 .00001 0"       => false
+  "M1e12 0H30V30M30 30a10 10 0 1 0 .00001 0" => true
+}
+
 test "malformed data is refused, with its place" {
   (good, bad) = each(
     ("", "L1 1"),
