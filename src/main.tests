@@ -401,6 +401,8 @@ test "a stroke or a fill whose opacity is 0 isn't drawn" with scenarios {
   })
 }
 
+const origin_message = "a transform with a transform-origin on a shape or its group isn't supported"
+
 test "a shape that's turned around a transform-origin is refused" with scenarios {
   with_tool(() => {
     write_hall(1000)
@@ -415,9 +417,21 @@ test "a shape that's turned around a transform-origin is refused" with scenarios
         </svg>
         """,
     )
-    message = "a transform with a transform-origin on a shape or its group isn't supported"
     expect run_command("pack hall.json a.svg -o out.ild")
-      == refused(1, "a.svg: line 4: <line>: {message}")
+      == refused(1, "a.svg: line 4: <line>: {origin_message}")
+    expect read_file_bytes("out.ild") is none
+  })
+}
+
+test "a mirrored shape is refused, though its transform alone puts it outside" with scenarios {
+  with_tool(() => {
+    write_hall(1000)
+    both = `transform="scale(-1,1)" transform-origin="center"`
+    rect = `<rect x="20" y="20" width="10" height="10" fill="red"`
+    body = each("{rect} {both}/>", "<g {both}><g>{rect}/></g></g>")
+    write_file("a.svg", "<svg viewBox='0 0 100 100'>{body}</svg>")
+    expect run_command("pack hall.json a.svg -o out.ild")
+      == refused(1, "a.svg: line 1: <rect>: {origin_message}")
     expect read_file_bytes("out.ild") is none
   })
 }
