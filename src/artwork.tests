@@ -1,3 +1,5 @@
+import random
+
 fn svg(body: Str) -> Text {
   "<svg viewBox='0 0 640 640' xmlns:s='{svg_namespace}'>{body}</svg>"
 }
@@ -89,6 +91,59 @@ test "a transform with a transform-origin is refused just where a clip-path is" 
   clipped = outcome(body.replace("HERE", "transform='scale(2)' clip-path='url(#a)'"))
   expect found == clipped.replace("clip-path", "transform with a transform-origin")
   expect found.contains("transform-origin") == is_refused
+}
+
+fn pick(edit rng: random.Rng, choices: [Str]) -> Text { choices[rng.below(choices.size)] }
+
+// A shape near the center of the viewBox, which may be black, hidden or have no length.
+fn random_shape(edit rng: random.Rng) -> Text {
+  outline = pick(edit rng, [
+    "rect x='300' y='300' width='9' height='9'",
+    "circle cx='300' cy='300' r='9'",
+    "path d='M300 300h0m1 1v9'",
+    "path d='M300 300c9 0 0 9 0 0'",
+    "rect x='300' y='300' width='9'",
+    "line x1='300' y1='300' x2='300' y2='300'",
+    "path d='M300.1 300m.1 0 .1 0A9 9 0 1 0 300.3 300'",
+  ])
+
+  look = pick(edit rng, [
+    "stroke='red'",
+    "fill='red'",
+    "fill='url(#a)'",
+    "fill='black'",
+    "fill='red' fill-opacity='0'",
+    "fill='red' visibility='hidden'",
+  ])
+
+  "{outline} {look}"
+}
+
+test "a shape that would show isn't lost to a transform-origin, wherever it lands" (seed: u32) {
+  var rng = random.new(seed)
+  shape = random_shape(edit rng)
+  moves = pick(edit rng, [
+    "scale(-1,1)",
+    "rotate({rng.below(360)})",
+    "scale({rng.between(1, 9)})",
+    "matrix(1,0,{rng.between(-9, 9)},1,0,0)",
+  ])
+
+  both = "transform='{moves}' transform-origin='center'"
+  other = pick(edit rng, ["", "clip-path='url(#a)'", "mask='url(#a)'", "transform-origin='0 0'"])
+  effect = pick(edit rng, ["", "clip-path='url(#a)'", "mask='url(#a)'"])
+  for body in [
+    "<{shape} {both} {effect}/>",
+    "<g {other}><{shape} {both}/></g>",
+    "<g {both}><g {other}><{shape} {effect}/></g></g>",
+    "<g transform-origin='center'><{shape} transform='{moves}' transform-origin='inherit'/></g>",
+  ] {
+    if outcome("<{shape}/>") == "" {
+      expect outcome(body) == ""
+    } else {
+      expect outcome(body).contains("a transform with a transform-origin on a shape")
+    }
+  }
 }
 
 test "a transform-origin does nothing without a transform on the same element" {
