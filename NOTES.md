@@ -25,6 +25,8 @@
 13. A frame that fits whole, or has no oversize stroke, gives the same report and bytes as it would
     if oversize strokes weren't looked for.
 14. No command writes to a name that ends in `.svg`.
+15. A visible shape with a color is never left out in silence because its `transform-origin` was
+    ignored.
 
 ## Other rules
 - An area includes its border.
@@ -73,9 +75,9 @@
   group's `display` or `opacity`.
 - A `stroke-opacity` or `fill-opacity` is read like `opacity`: it may be a percentage, less than 0 is
   0, and a malformed one is refused even if no shape needs it. It's inherited apart from its color.
-- A `transform-origin` is refused only on an element that has its own `transform`, other than `none`,
-  and only where a `clip-path` would be. So a shape that the `transform` alone puts outside the
-  `viewBox` is left out, and isn't refused.
+- A `transform-origin` is refused only on an element that has its own `transform`, other than `none`.
+  It may be the parent's, by `inherit`. If there's a `clip-path` or `mask` too, the message names the
+  origin.
 - A transform that flattens a shape, such as `scale(1,0)`, hides it. One on the root acts like a
   group's. One in `style` wins, and may use `px` and `deg`.
 - A hidden shape's geometry isn't read. A black one's is, but it may use any unit, as a backdrop with

@@ -91,8 +91,10 @@ show's `frames` may then be `[]`, as they are here:
   file's order, and named by their `id`. Set `data-importance` on a shape or a group to rank them.
 - **A file is refused** for any other visible element, such as `text`, `image` or `use`, so convert those
   to paths. It's also refused for a `style` element, a `clip-path` or `mask` on what's drawn, a
-  `transform` with a `transform-origin` there, a needed color that can't be read, such as a gradient, a
-  missing or empty `viewBox`, or malformed XML, numbers, transforms or path data.
+  needed color that can't be read, such as a gradient, a missing or empty `viewBox`, or malformed XML,
+  numbers, transforms or path data.
+- **A `transform` with a `transform-origin`,** on a shape or a group around it, refuses the file too,
+  wherever the shape would land. Only a shape that's hidden, only black or has no length is let off.
 
 ## Crowded frames
 

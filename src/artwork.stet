@@ -77,7 +77,13 @@ fn stroke_of(kind: Kind, element: Element, style: Style, view: View) -> Stroke? 
     return none
   }
 
-  runs = view.place(shapes.outline(kind, element), style.transform)
+  // Without its origin, there's no telling whether the shape is in view.
+  outline = shapes.outline(kind, element)
+  if style.needs_origin and outline.any(subpath => subpath.has_length()) {
+    fail Fault.unsupported_effect("transform with a transform-origin")
+  }
+
+  runs = view.place(outline, style.transform)
   if runs.is_empty() { return none }
   if style.effect is some(effect) { fail Fault.unsupported_effect(effect) }
   color = match paint {

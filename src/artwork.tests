@@ -69,7 +69,7 @@ test outcome {
   "<path d='M0 0L1'/>"                                    => `<path>: malformed path data at "L1"`
 }
 
-test "a transform with a transform-origin is refused just where a clip-path is" {
+test "a transform with a transform-origin is refused on what's visible and has a color" {
   both = each(
     "transform='scale(2)' transform-origin='center'",
     "transform='scale(2)' style='Transform-Origin:0 0'",
@@ -82,14 +82,22 @@ test "a transform with a transform-origin is refused just where a clip-path is" 
     ("<g HERE><g transform='scale(3)'><line x2='9' stroke='red'/></g></g>", true),
     ("<g HERE/><line x2='9' stroke='red'/>", false),
     ("<line x2='9' HERE/>", false),
-    ("<line x2='-9' stroke='red' HERE/>", false),
+    ("<line x2='-9' stroke='red' HERE/>", true),
     ("<g HERE><line x2='9' stroke='red' visibility='hidden'/></g>", false),
     ("<defs><line x2='9' stroke='red' HERE/></defs>", false),
   )
 
+  // Unlike an origin, a clip-path can't bring a shape into view.
+  is_outside = body.contains("-9")
   found = outcome(body.replace("HERE", both))
   clipped = outcome(body.replace("HERE", "transform='scale(2)' clip-path='url(#a)'"))
-  expect found == clipped.replace("clip-path", "transform with a transform-origin")
+  expect clipped
+    == if is_outside {
+      ""
+    } else {
+      found.replace("transform with a transform-origin", "clip-path")
+    }
+
   expect found.contains("transform-origin") == is_refused
 }
 
@@ -152,6 +160,7 @@ test "a transform-origin does nothing without a transform on the same element" {
     ("", "transform-origin='center' transform='scale(2)' style='transform:none'"),
     ("transform-origin='center'", "transform='scale(2)'"),
     ("transform='scale(2)'", "transform-origin='center'"),
+    ("", "transform='scale(2)' transform-origin='inherit'"),
   )
 
   expect outcome("<g {group}><line x2='9' stroke='red' {own}/></g>") == "- 0 #ff0000 1"

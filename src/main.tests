@@ -418,7 +418,7 @@ test "a shape that's turned around a transform-origin is refused" with scenarios
         """,
     )
     expect run_command("pack hall.json a.svg -o out.ild")
-      == refused(1, "a.svg: line 4: <line>: {origin_message}")
+      == refused(1, "a.svg: line 3: <line>: {origin_message}")
     expect read_file_bytes("out.ild") is none
   })
 }

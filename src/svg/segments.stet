@@ -23,6 +23,13 @@ pub data ArcOptions {
   is_clockwise: Bool = true,
 }
 
+pub fn Subpath.has_length(self) -> Bool {
+  @segments.any(segment => {
+    (low, high) = segment.bounds()
+    low != high
+  })
+}
+
 pub fn quadratic(from: Vector, control: Vector, to: Vector) -> Segment {
   Segment { from, to, bend: :cubic(from.mix(control, 2.0 / 3.0), to.mix(control, 2.0 / 3.0)) }
 }

@@ -7,7 +7,8 @@ import ./paints { Paint }
 import ./transforms { Transform }
 
 // `effect` names something on the element, or on a group around it, that would change how a shape
-// looks and can't be drawn.
+// looks and can't be drawn. `has_origin` says that the element has a `transform-origin`, and
+// `needs_origin` that `transform` is wrong without one, which may be a group's.
 pub data Style {
   stroke: Paint = :color(dark),
   fill: Paint = :color(dark),
@@ -16,6 +17,8 @@ pub data Style {
   is_visible: Bool = true,
   importance: Int = 0,
   transform: Transform = transforms.identity,
+  has_origin: Bool = false,
+  needs_origin: Bool = false,
   effect: Text? = none,
 }
 
@@ -35,6 +38,7 @@ pub fn Style.of_child(self, child: Element) -> Style? fails Fault {
     else => @is_visible
   }
 
+  has_origin = own.has("transform-origin") or (@has_origin and own.inherits("transform-origin"))
   Style {
     stroke: own.paint("stroke") else @stroke,
     fill: own.paint("fill") else @fill,
@@ -43,6 +47,8 @@ pub fn Style.of_child(self, child: Element) -> Style? fails Fault {
     is_visible,
     importance: own.importance() else @importance,
     transform,
+    has_origin,
+    needs_origin: @needs_origin or (has_origin and own.has("transform")),
     effect: own.effect() else @effect,
   }
 }
@@ -69,8 +75,14 @@ fn declarations(style: Str) -> Map<Text, Text> {
   plain
 }
 
+fn Properties.written(self, name: Str) -> Text? {
+  (try (@declared.get(name) else @element.attributes.get(name))).trim()
+}
+
+fn Properties.inherits(self, name: Str) -> Bool { @written(name)?.lower_ascii() == "inherit" }
+
 fn Properties.get(self, name: Str) -> Text? {
-  value = (try (@declared.get(name) else @element.attributes.get(name))).trim()
+  value = try @written(name)
   if value.equals_no_case_ascii("inherit") { none } else { value }
 }
 
@@ -98,7 +110,4 @@ fn Properties.importance(self) -> Int? {
   text.trim().to_int() else fail Fault.malformed("data-importance", text)
 }
 
-fn Properties.effect(self) -> Text? {
-  if @has("transform-origin") and @has("transform") { return "transform with a transform-origin" }
-  ["clip-path", "mask"].first_where(name => @has(name))
-}
+fn Properties.effect(self) -> Text? { ["clip-path", "mask"].first_where(name => @has(name)) }
