@@ -1,10 +1,7 @@
 # Notes
 
 ## Open questions
-- Should rule 5 make an exception for oversize strokes? The ticket says to fit the others as though
-  an oversize stroke had never been there, but doesn't mention importance, and rule 5 forbids keeping
-  a stroke that matters less than a dropped one. For now rule 5 wins, so a backdrop that's ranked
-  above everything else still blanks its frame. One that's ranked the same or lower doesn't.
+None.
 
 ## Rules that must always hold
 1. The beam is dark wherever it really is in a forbidden area, even if it only overshot into it.
@@ -12,6 +9,7 @@
 3. Travel between strokes is never lit.
 4. Every frame has exactly the number of points that I asked for.
 5. A crowded frame loses whole strokes, and never one that matters more than one that it keeps.
+   There's no exception for oversize strokes.
 6. A color changes where I drew the change, however far the mirrors lag.
 7. All light is within the tolerance of an edge of its own color.
 8. Away from the forbidden areas, every edge of a kept stroke that isn't black has light within the
@@ -44,12 +42,15 @@
 - Leaving the center and parking there count toward a frame's points. Spare points are dark, and
   spent parked.
 - A stroke is oversize if it would be dropped from a frame that held nothing else. A crowded frame
-  drops each of those, and the others get the same points as they would without them. But if that
-  would keep a stroke that matters less than an oversize one, all that matter less are dropped too.
+  drops each of those, and fits the others without them. But if that would keep a stroke that matters
+  less than an oversize one, all that matter less are dropped too.
 - An oversize stroke can fit in company, by a luckier order. It's kept if the whole frame fits.
 - Of two equally important strokes that aren't oversize, the later one in the file is dropped first.
 - A crowded frame keeps a number of the remaining strokes such that the next one wouldn't fit. It's
   found by bisection, so a larger number that fits only by a luckier order may be missed.
+- Only the leading strokes are tried alone: 16 that aren't oversize, or up to about twice as many as
+  fit, and always the one that ends the fitting. An oversize stroke further down is dropped with the
+  rest, but it counts in the bisection, so it can change which lucky number is found.
 - Dropped strokes are reported from the least important up, and the later of two equals first,
   whether or not they're oversize.
 - A stroke uses its points even where an area hides it, or its color is black.

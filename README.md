@@ -170,6 +170,9 @@ name as it's given, and not where a link leads.
 - A stroke isn't dropped when there's room for it, within the limits in NOTES.md.
 - Beside an oversize stroke, the same strokes are kept as without it, and they get the same points, so
   long as it outranks none of them. If it does, a more important one may be lost too (see REVIEWS.md).
+  One that's far down among the dropped strokes can change how many are kept, but only where that
+  number depends on a lucky order.
+- Strokes that are crowded out take little more time than it takes to read, order and report them.
 - Artwork's edges and its true outlines inside the `viewBox` are within an eighth of the tolerance of
   each other. That's worked out in floating point. So of the nine eighths that a shape's light may
   stray, eight are proved and one is tested.

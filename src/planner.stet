@@ -16,6 +16,9 @@ import ./tour
 // doesn't.
 const first_try = 4096
 
+// Trying this many strokes alone costs about as much as fitting a crowded frame.
+const min_sifted = 16
+
 pub type FrameSize = Int where 1 <= it <= max_capacity
 
 pub data Planner { projector: Projector, tuning: Tuning, frame_size: FrameSize }
@@ -33,6 +36,11 @@ data Fit { kept: List<Int>, tracing: Tracing }
 
 // The leading strokes of a ranking, each tried alone. Both lists keep its order.
 data Sifted { oversize: List<Int> = [], others: List<Int> = [] }
+
+fn Sifted.size(self) -> Int { @oversize.size + @others.size }
+
+// The ranking without the oversize strokes that have been found so far.
+fn Sifted.candidates(self, ranking: [Int]) -> List<Int> { @others + ranking[@size()..] }
 
 pub fn Planner.plan(self, drawing: [Stroke]) -> Plan {
   claim result.frame.samples.size == @frame_size
@@ -152,18 +160,24 @@ fn Planner.choose(self, drawing: [Stroke], ranking: [Int]) -> Fit {
   spec unsifted = fit
   if fit.kept.size == ranking.size { return fit }
 
-  // `trace_most` never looks past the first of its doubled counts that's too many. Sifting only
-  // that far gives the same fit as sifting all of a huge drawing.
-  var sifted = Sifted {}, count = first_try
-  loop {
-    invariant @has_sifted(drawing, ranking, sifted) and sifted.others.size < count
+  // Trying every stroke alone would cost far more than the fitting, so only the leading ones are
+  // tried. They have to include all that are kept, and the one that ends the fitting.
+  var sifted = Sifted {}
+  while sifted.others.size <= fit.kept.size and sifted.size() < ranking.size {
+    invariant @has_sifted(drawing, ranking, sifted)
     invariant if sifted.oversize.is_empty() { fit == unsifted }
+    invariant fit.kept.is_prefix_of(sifted.candidates(ranking))
+    invariant if fit.kept.is_empty() and sifted.candidates(ranking).first() is some(first) {
+      @is_oversize(drawing[first])
+    }
 
-    @sift(drawing, ranking, count, edit sifted)
-    if not sifted.oversize.is_empty() { fit = @trace_most(drawing, sifted.others) }
-    if fit.kept.size < count { break }
-    count *= 2
+    found = sifted.oversize.size
+    @sift(drawing, ranking, max(2 * (fit.kept.size + 1), min_sifted), edit sifted)
+    if sifted.oversize.size > found { fit = @trace_most(drawing, sifted.candidates(ranking)) }
   }
+
+  prove fit.kept.is_prefix_of(sifted.others)
+  prove if fit.kept.is_empty() { sifted.others.is_empty() and sifted.size() == ranking.size }
 
   // No stroke may be kept that matters less than a dropped one, even an oversize one.
   foremost = sifted.oversize.first() else return fit
@@ -184,11 +198,14 @@ fn Planner.sift(self, drawing: [Stroke], ranking: [Int], count: Int, edit sifted
   proved require is_ranked(drawing, ranking) and @has_sifted(drawing, ranking, sifted)
   proved require sifted.others.size <= count
   claim @has_sifted(drawing, ranking, sifted) and sifted.others.size <= count
-  claim sifted.others.size == count or sifted.oversize.size + sifted.others.size == ranking.size
+  claim sifted.others.size == count or sifted.size() == ranking.size
   claim sifted.oversize.size >= old sifted.oversize.size
+  claim if sifted.oversize.size == old sifted.oversize.size {
+    sifted.candidates(ranking) == (old sifted).candidates(ranking)
+  }
 
-  for at in sifted.oversize.size + sifted.others.size..ranking.size {
-    invariant at == sifted.oversize.size + sifted.others.size and sifted.others.size <= count
+  for at in sifted.size()..ranking.size {
+    invariant at == sifted.size() and sifted.others.size <= count
 
     if sifted.others.size == count { break }
     index = ranking[at]

@@ -169,6 +169,31 @@ fn first_crowded_out(bench: Planner, drawing: [Stroke], plan: Plan) -> Int? {
   if drawing[next].importance < drawing[plan.dropped[0]].importance { none } else { next }
 }
 
+test "a large frame keeps as many as it does without oversize strokes, but for luck" (seed: u32) {
+  var rng = random.new(seed)
+  bench = planner(log_between(edit rng, 300, 2000))
+  others = scattered_strokes(seed, rng.between(min_sifted, 100))
+    .map(stroke => Stroke { pieces: stroke.pieces })
+
+  var drawing = copy others
+  for _ in 0..rng.between(1, 5) {
+    drawing.insert(rng.below(drawing.size + 1), Stroke {
+      pieces: List.filled(16, line(0).pieces[0]),
+    })
+  }
+
+  plan = bench.plan(drawing)
+  count = plan.kept.size
+  expect plan.kept.map(index => drawing[index]) == others[..count]
+  expect plan.frame.samples == bench.plan(others[..count]).frame.samples
+  expect count == others.size or not bench.plan(others[..count + 1]).dropped.is_empty()
+
+  // Luck only comes into it if an oversize stroke comes after the end of the fitting.
+  if drawing.last_items(others.size - count).all(stroke => stroke.pieces.size == 1) {
+    expect count == bench.plan(others).kept.size
+  }
+}
+
 test "an empty drawing is a dark frame" {
   expect planner(3).plan([]).frame.samples == [Sample { aim: field.center, color: dark }; 3]
 }
