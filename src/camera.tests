@@ -37,6 +37,13 @@ test "the overlay shows forbidden areas and dark travel" {
   expect pixel(pixels, 58, 15) == travel_tint and pixel(pixels, 32, 31) == travel_tint
 }
 
+test "the overlay shows a cable that's narrower than a pixel" {
+  cable = Area.rectangle(Rectangle { from: Point(10_190, -30_000), to: Point(10_280, 30_000) })
+  row = tint_areas([cable], 640)[640 * each(27, 320, 612)..].first_items(640)
+  expect row[419..421] == [forbidden_tint, forbidden_tint]
+  expect row.count(color => color != dark) == 2
+}
+
 test "a bright orange doesn't turn yellow" {
   orange = develop([200_000, 100_000, 0], dark)
   expect orange.red > 230 and 115 <= orange.green <= 128
