@@ -83,7 +83,18 @@ pub fn Camera.photograph(self, frame: Frame) -> List<u8> {
   pixels
 }
 
+// The column that holds an x, or the row from the bottom that holds a y.
+spec fn pixel_of(fine: Int, size: Int) -> Int { (fine - min_fine) * size / (1 << 32) }
+
 fn tint_areas(forbidden: [Area], size: PictureSize) -> List<Color> {
+  // No part of any area is left out, however thin it is.
+  claim every spot: Spot {
+    if any area in forbidden { area.contains(spot) } {
+      result.get((size - 1 - pixel_of(spot.y, size)) * size + pixel_of(spot.x, size))
+        == forbidden_tint
+    }
+  }
+
   List.filled_by(size * size, at => {
     spot = Spot { x: pixel_center(at % size, size), y: pixel_center(size - 1 - at / size, size) }
     is_clear = forbidden.all(area => area.is_clear_of(Bounds { low: spot, high: spot }))
