@@ -1,7 +1,9 @@
 # Notes
 
 ## Open questions
-None.
+- Should the dark beam's path let the overlay's tint show through? The ticket says that the beam is
+  still drawn over the tint, and the dark beam's gray replaces it, as it always has. So an area that
+  lies wholly under that path, such as a speck on a stroke, is covered in that frame, despite rule 16.
 
 ## Rules that must always hold
 1. The beam is dark wherever it really is in a forbidden area, even if it only overshot into it.
@@ -25,6 +27,7 @@ None.
 14. No command writes to a name that ends in `.svg`.
 15. A visible shape with a color is never left out in silence because its `transform-origin` was
     ignored.
+16. The overlay shows every forbidden area, however thin or small.
 
 ## Other rules
 - An area includes its border.

@@ -16,7 +16,8 @@ each frame, and previews of what they'd draw.
   or have gaps.
 - `pack` also writes the stream, as an ILDA file in format 5.
 - `preview` plays the same points on the mirrors, and writes an animated PNG, from 16 to 2048 pixels
-  wide. `--overlay` adds the forbidden areas and the dark beam's path.
+  wide. `--overlay` tints every pixel that holds any part of a forbidden area, and adds the dark beam's
+  path. The beam, lit or dark, is drawn over the tint.
 
 It exits with 1 for a mistake in the show or the artwork, 2 for a wrong argument or an unreadable
 file, and 3 if it can't write.
@@ -150,8 +151,12 @@ The proofs take the program's word for what fits, what's oversize and which piec
 don't promise any light for a piece with gaps. So it's only tested that a stroke is kept when there's
 room, that it's then drawn whole, and that the report names it if it isn't.
 
-Apart from the frames, it's proved that no command saves to a name that ends in `.svg`. That's the
-name as it's given, and not where a link leads.
+Two more things are proved, apart from the frames:
+
+- No command saves to a name that ends in `.svg`. That's the name as it's given, and not where a link
+  leads.
+- The overlay's tint covers every pixel that holds part of a forbidden area, at every size. Putting
+  that tint in the picture, under the beam, is only tested.
 
 ## What's checked as it runs
 
@@ -177,6 +182,7 @@ name as it's given, and not where a link leads.
   each other. That's worked out in floating point. So of the nine eighths that a shape's light may
   stray, eight are proved and one is tested.
 - Reading an SVG file, including which pieces make up each stroke.
+- The overlay tints no pixel that's more than a pixel away from every area.
 - The order of the strokes, reading a show, the stream's headers, the report and the previews.
 
 ## The code

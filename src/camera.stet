@@ -1,7 +1,7 @@
 // Photographs a frame. It plays the samples on the mirrors and knows nothing of strokes, so the
 // picture shows what the stream would really draw, and a slow beam leaves a brighter line.
 import ./areas { Area }
-import ./field { Bounds, Spot, min_fine }
+import ./field { Bounds, Fine, Spot, max_fine, min_fine }
 import ./interlock { Frame, Projector }
 import ./mirrors { Mirrors, parked, ticks_per_point }
 import ./samples { Color, dark }
@@ -93,17 +93,35 @@ fn tint_areas(forbidden: [Area], size: PictureSize) -> List<Color> {
       result.get((size - 1 - pixel_of(spot.y, size)) * size + pixel_of(spot.x, size))
         == forbidden_tint
     }
+  } by {
+    index_splits(size - 1 - pixel_of(spot.y, size), pixel_of(spot.x, size), size)
   }
 
+  spans = List.filled_by(size, pixel => pixel_span(pixel, size))
   List.filled_by(size * size, at => {
-    spot = Spot { x: pixel_center(at % size, size), y: pixel_center(size - 1 - at / size, size) }
-    is_clear = forbidden.all(area => area.is_clear_of(Bounds { low: spot, high: spot }))
-    if is_clear { dark } else { forbidden_tint }
+    (left, right) = spans[at % size]
+    (bottom, top) = spans[size - 1 - at / size]
+    pixel = Bounds { low: Spot { x: left, y: bottom }, high: Spot { x: right, y: top } }
+    if forbidden.all(area => area.is_clear_of(pixel)) { dark } else { forbidden_tint }
   })
 }
 
-// The field is 2^32 fine units across.
-fn pixel_center(pixel: Int, size: PictureSize) -> Int { min_fine + ((2 * pixel + 1) << 31) / size }
+proof fn index_splits(row: Int, column: Int, size: Int) {
+  require 0 <= row < size, 0 <= column < size
+  claim 0 <= row * size + column < size * size
+  claim (row * size + column) / size == row and (row * size + column) % size == column
+}
+
+// The first and last places in a column or a row. The picture is 2^32 fine units across.
+fn pixel_span(pixel: Int, size: PictureSize) -> (Fine, Fine) {
+  require 0 <= pixel < size
+  claim every fine: Fine {
+    (pixel_of(fine, size) == pixel) == (result.0 <= fine <= result.1)
+  }
+
+  (start, end) = ((pixel << 32).ceil_div(size), ((pixel + 1) << 32).ceil_div(size))
+  (min_fine + start, min(min_fine + end - 1, max_fine))
+}
 
 // Returns subpixels from the left and from the top.
 fn Camera.place(self, spot: Spot) -> (Int, Int) {
