@@ -436,6 +436,31 @@ test "a mirrored shape is refused, though its transform alone puts it outside" w
   })
 }
 
+test "an origin on what's black or hidden refuses nothing, nor a clip-path offstage"
+    with scenarios {
+  with_tool(() => {
+    write_hall(1000)
+    write_file(
+      "a.svg",
+      """
+        <svg xmlns="http://www.w3.org/2000/svg" viewBox="0 0 640 640">
+        <g transform="scale(-1,1)" transform-origin="center">
+        <rect id="shadow" x="100" y="100" width="50" height="50"/>
+        <line id="guide" x1="100" y1="300" x2="500" y2="300" stroke="red" display="none"/>
+        </g>
+        <circle id="offstage" cx="-100" cy="320" r="40" stroke="red" clip-path="url(#wing)"/>
+        <g transform-origin="center">
+        <line id="stem" x1="320" y1="320" x2="320" y2="360" stroke="green"/>
+        </g>
+        </svg>
+        """,
+    )
+    expect run_command("pack hall.json a.svg -o a.svg.ild") == reported("""
+      frame 0: 1 of 1 strokes in 56 of 1000 points; darkened 0 as forbidden, 0 as stopped
+      """)
+  })
+}
+
 const boat = """
   <polygon id="hull" points="220,360 420,360 380,420 260,420" stroke="#f80"/>
   <polygon id="sail" points="320,340 320,160 410,340" stroke="white"/>
