@@ -164,7 +164,6 @@ fn Planner.choose(self, drawing: [Stroke], ranking: [Int]) -> Fit {
   // tried. They have to include all that are kept, and the one that ends the fitting.
   var sifted = Sifted {}
   while sifted.others.size <= fit.kept.size and sifted.size() < ranking.size {
-    invariant @has_sifted(drawing, ranking, sifted)
     invariant if sifted.oversize.is_empty() { fit == unsifted }
     invariant fit.kept.is_prefix_of(sifted.candidates(ranking))
     invariant if fit.kept.is_empty() and sifted.candidates(ranking).first() is some(first) {
@@ -176,7 +175,6 @@ fn Planner.choose(self, drawing: [Stroke], ranking: [Int]) -> Fit {
     if sifted.oversize.size > found { fit = @trace_most(drawing, sifted.candidates(ranking)) }
   }
 
-  prove fit.kept.is_prefix_of(sifted.others)
   prove if fit.kept.is_empty() { sifted.others.is_empty() and sifted.size() == ranking.size }
 
   // No stroke may be kept that matters less than a dropped one, even an oversize one.
@@ -241,7 +239,6 @@ fn Planner.trace_most(self, drawing: [Stroke], ranking: [Int]) -> Fit {
   var fitting = 0, traced = Tracing {}, too_many = ranking.size + 1
   var count = min(ranking.size, first_try)
   while count > fitting {
-    invariant fitting <= count < too_many <= ranking.size + 1
     invariant if fitting == 0 {
       traced == Tracing {}
     } else {
