@@ -34,6 +34,10 @@ data Tracing { samples: List<Sample> = [], legs: List<Leg> = [] }
 // Some strokes that fit together, with the most important first.
 data Fit { kept: List<Int>, tracing: Tracing }
 
+// The first `fitting` strokes of a ranking fit, as `traced`. The first `too_many` don't, or there
+// aren't that many.
+data Search { fitting: Size = 0, traced: Tracing = Tracing {}, too_many: Int }
+
 // The leading strokes of a ranking, each tried alone. Both lists keep its order.
 data Sifted { oversize: List<Int> = [], others: List<Int> = [] }
 
@@ -150,20 +154,29 @@ fn Planner.choose(self, drawing: [Stroke], ranking: [Int]) -> Fit {
   }
 
   // A frame that fits whole, or has no oversize stroke, is left as `trace_most` has it.
-  claim if @trace_most(drawing, ranking).kept == ranking
-      or (every index in ranking { not @is_oversize(drawing[index]) }) {
-    result == @trace_most(drawing, ranking)
+  claim if @trace_most(drawing, ranking) returns plain {
+    if plain.kept == ranking or (every index in ranking { not @is_oversize(drawing[index]) }) {
+      result == plain
+    }
   }
 
   // This comes first, since an oversize stroke may fit in company, by a luckier order.
-  var fit = @trace_most(drawing, ranking)
-  spec unsifted = fit
-  if fit.kept.size == ranking.size { return fit }
+  search = @bracket(drawing, ranking)
+  if search.fitting == ranking.size { return @bisect(drawing, ranking, search) }
 
   // Trying every stroke alone would cost far more than the fitting, so only the leading ones are
   // tried. They have to include all that are kept, and the one that ends the fitting.
   var sifted = Sifted {}
+  @sift(drawing, ranking, min_sifted, edit sifted)
+  var fit = if sifted.oversize.is_empty() {
+    @bisect(drawing, ranking, search)
+  } else {
+    @trace_most(drawing, sifted.candidates(ranking))
+  }
+
+  spec unsifted = fit
   while sifted.others.size <= fit.kept.size and sifted.size() < ranking.size {
+    invariant @has_sifted(drawing, ranking, sifted)
     invariant if sifted.oversize.is_empty() { fit == unsifted }
     invariant fit.kept.is_prefix_of(sifted.candidates(ranking))
     invariant if fit.kept.is_empty() and sifted.candidates(ranking).first() is some(first) {
@@ -171,7 +184,7 @@ fn Planner.choose(self, drawing: [Stroke], ranking: [Int]) -> Fit {
     }
 
     found = sifted.oversize.size
-    @sift(drawing, ranking, max(2 * (fit.kept.size + 1), min_sifted), edit sifted)
+    @sift(drawing, ranking, 2 * (fit.kept.size + 1), edit sifted)
     if sifted.oversize.size > found { fit = @trace_most(drawing, sifted.candidates(ranking)) }
   }
 
@@ -221,7 +234,29 @@ fn Planner.is_oversize(self, stroke: Stroke) -> Bool { @try_tracing(stroke.piece
 // Traces as many of the leading strokes as fit, such that one more wouldn't.
 // Each try is ordered afresh, since losing a stroke changes the best way around the others.
 fn Planner.trace_most(self, drawing: [Stroke], ranking: [Int]) -> Fit {
+  @bisect(drawing, ranking, @bracket(drawing, ranking))
+}
+
+// Doubles the count until it's too many, or all of the strokes fit.
+fn Planner.bracket(self, drawing: [Stroke], ranking: [Int]) -> Search {
+  claim @has_searched(drawing, ranking, result)
+  claim result.fitting == ranking.size or result.too_many <= ranking.size
+
+  var search = Search { too_many: ranking.size + 1 }
+  while search.fitting < ranking.size and search.too_many > ranking.size {
+    invariant @has_searched(drawing, ranking, search)
+
+    count = min(max(2 * search.fitting, first_try), ranking.size)
+    @try_count(drawing, ranking, count, edit search)
+  }
+
+  search
+}
+
+fn Planner.bisect(self, drawing: [Stroke], ranking: [Int], take search: Search) -> Fit {
+  proved require @has_searched(drawing, ranking, search)
   claim result.kept.is_prefix_of(ranking)
+  claim old search.fitting <= result.kept.size < old search.too_many
   claim if result.kept.is_empty() {
     result.tracing == Tracing {}
   } else {
@@ -236,30 +271,25 @@ fn Planner.trace_most(self, drawing: [Stroke], ranking: [Int]) -> Fit {
 
   claim @is_drawn(result.tracing.samples, result.tracing.legs, all_pieces(drawing, result.kept))
 
-  var fitting = 0, traced = Tracing {}, too_many = ranking.size + 1
-  var count = min(ranking.size, first_try)
-  while count > fitting {
-    invariant if fitting == 0 {
-      traced == Tracing {}
-    } else {
-      @try_tracing(gather_pieces(drawing, ranking[..fitting])) == traced
-    }
+  while search.fitting + 1 < search.too_many {
+    invariant @has_searched(drawing, ranking, search)
 
-    if @try_tracing(gather_pieces(drawing, ranking[..count])) is some(more) {
-      (fitting, traced) = (count, more)
-    } else {
-      too_many = count
-    }
-
-    // Double the count until it's too many, and then bisect.
-    count = if too_many > ranking.size {
-      min(2 * count, ranking.size)
-    } else {
-      (fitting + too_many) / 2
-    }
+    @try_count(drawing, ranking, (search.fitting + search.too_many) / 2, edit search)
   }
 
-  Fit { kept: ranking[..fitting], tracing: traced }
+  Fit { kept: ranking[..search.fitting], tracing: take search.traced }
+}
+
+fn Planner.try_count(self, drawing: [Stroke], ranking: [Int], count: Size, edit search: Search) {
+  proved require @has_searched(drawing, ranking, search)
+    and search.fitting < count < search.too_many
+  claim @has_searched(drawing, ranking, search)
+
+  if @try_tracing(gather_pieces(drawing, ranking[..count])) is some(more) {
+    (search.fitting, search.traced) = (count, more)
+  } else {
+    search.too_many = count
+  }
 }
 
 fn Planner.try_tracing(self, pieces: [Piece]) -> Tracing? {

@@ -20,6 +20,22 @@ spec fn leads(drawing: [Stroke], kept: [Int], ranking: [Int]) -> Bool {
   }
 }
 
+spec fn Planner.has_searched(self, drawing: [Stroke], ranking: [Int], search: Search) -> Bool {
+  Search { fitting, traced, too_many } = search
+  fitting < too_many <= ranking.size + 1
+    and @is_drawn(traced.samples, traced.legs, all_pieces(drawing, ranking[..fitting]))
+    and (if fitting == 0 {
+      traced == Tracing {}
+    } else {
+      @try_tracing(gather_pieces(drawing, ranking[..fitting])) == traced
+    })
+    and if ranking.first() is some(first) and drawing.get(first) is some(stroke) {
+      (fitting != 1 or not @is_oversize(stroke)) and (too_many != 1 or @is_oversize(stroke))
+    } else {
+      true
+    }
+}
+
 spec fn Planner.has_sifted(self, drawing: [Stroke], ranking: [Int], sifted: Sifted) -> Bool {
   size = sifted.oversize.size + sifted.others.size
   size <= ranking.size
