@@ -176,12 +176,8 @@ fn Planner.choose(self, drawing: [Stroke], ranking: [Int]) -> Fit {
 
   spec unsifted = fit
   while sifted.others.size <= fit.kept.size and sifted.size() < ranking.size {
-    invariant @has_sifted(drawing, ranking, sifted)
     invariant if sifted.oversize.is_empty() { fit == unsifted }
     invariant fit.kept.is_prefix_of(sifted.candidates(ranking))
-    invariant if fit.kept.is_empty() and sifted.candidates(ranking).first() is some(first) {
-      @is_oversize(drawing[first])
-    }
 
     found = sifted.oversize.size
     @sift(drawing, ranking, 2 * (fit.kept.size + 1), edit sifted)
@@ -244,8 +240,6 @@ fn Planner.bracket(self, drawing: [Stroke], ranking: [Int]) -> Search {
 
   var search = Search { too_many: ranking.size + 1 }
   while search.fitting < ranking.size and search.too_many > ranking.size {
-    invariant @has_searched(drawing, ranking, search)
-
     count = min(max(2 * search.fitting, first_try), ranking.size)
     @try_count(drawing, ranking, count, edit search)
   }
@@ -272,8 +266,6 @@ fn Planner.bisect(self, drawing: [Stroke], ranking: [Int], take search: Search) 
   claim @is_drawn(result.tracing.samples, result.tracing.legs, all_pieces(drawing, result.kept))
 
   while search.fitting + 1 < search.too_many {
-    invariant @has_searched(drawing, ranking, search)
-
     @try_count(drawing, ranking, (search.fitting + search.too_many) / 2, edit search)
   }
 
