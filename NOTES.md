@@ -1,74 +1,65 @@
 # Notes
 
-## Open questions
-- Should the dark beam's path let the overlay's tint show through? The ticket says that the beam is
-  still drawn over the tint, and the dark beam's gray replaces it, as it always has. So an area that
-  lies wholly under that path, such as a speck on a stroke, is covered in that frame, despite rule 16.
-
 ## Rules that must always hold
+These hold for artwork as they do for a show's strokes, and when frames are repeated or played in
+another order.
+
 1. The beam is dark wherever it really is in a forbidden area, even if it only overshot into it.
 2. The beam is dark whenever it has stopped moving.
-3. Travel between strokes is never lit.
-4. Every frame has exactly the number of points that I asked for.
-5. A crowded frame loses whole strokes, and never one that matters more than one that it keeps.
-   There's no exception for oversize strokes.
-6. A color changes where I drew the change, however far the mirrors lag.
-7. All light is within the tolerance of an edge of its own color.
+3. Travel is never lit, whether it's between strokes or between the pieces of one.
+4. Every frame has exactly the number of points that the show asks for.
+5. A crowded frame loses whole strokes, with all of their pieces, and those give no light and use none
+   of its points. It loses every oversize stroke. It never loses a stroke, even an oversize one, that
+   matters more than one that it keeps.
+6. A color changes where the artist drew the change, however far the mirrors lag.
+7. All light is within the tolerance of an edge of its own color. For artwork, that puts it within nine
+   eighths of the tolerance of the shape's true outline inside the `viewBox`.
 8. Away from the forbidden areas, every edge of a kept stroke that isn't black has light within the
    tolerance, or else the report names the stroke. An edge that's longer than that has its own color.
-9. A shape is kept or dropped whole, and travel between its pieces is never lit.
-10. All of a shape's light is within nine eighths of the tolerance of its true outline inside the
-    `viewBox`.
-11. All of this holds for artwork as it does for a show's strokes, and still holds when frames are
-    repeated, or played in another order.
-12. An oversize stroke in a crowded frame gives no light, and uses none of the frame's points.
-13. A frame that fits whole, or has no oversize stroke, gives the same report and bytes as it would
-    if oversize strokes weren't looked for.
-14. No command writes to a name that ends in `.svg`.
-15. A visible shape with a color is never left out in silence because its `transform-origin` was
+9. No command writes to a name that ends in `.svg`.
+10. A visible shape with a color is never left out in silence because its `transform-origin` was
     ignored.
-16. The overlay shows every forbidden area, however thin or small.
+11. The overlay tints every forbidden area, however thin or small. The beam is drawn over the tint, and
+    so is the gray of the dark beam's path, which can cover a small area wholly.
 
 ## Other rules
+
+### Light
 - An area includes its border.
-- A stroke that runs close beside a slanted or round area may be dark, up to about three quarters of
-  the tolerance away. Its points are counted as forbidden, and the report doesn't name it.
 - A color lasts for a whole point, so a point is dark if any part of it would be a hazard. The test
   for areas uses the upright box around the beam's path in that point, so it errs toward dark.
+- A stroke that runs close beside a slanted or round area may be dark, up to about three quarters of
+  the tolerance away. Its points are counted as forbidden, and the report doesn't name it.
 - If the tolerance makes the spacing less than `min_speed`, strokes are darkened as stopped.
-- A point is dark if the beam would be further than the tolerance from its edge.
-- The room in a frame decides whether a stroke is kept, and not how it's drawn. One that has to be
-  flown is dropped if its flights don't fit, and isn't drawn with gaps instead.
-- If even flights leave a gap, or would overfill the largest frame by themselves, the whole piece is
-  drawn with pauses, and reported.
 - The mirrors have end stops at the edges of the field, so the beam never leaves it.
-- Leaving the center and parking there count toward a frame's points. Spare points are dark, and
-  spent parked.
-- A stroke is oversize if it would be dropped from a frame that held nothing else. A crowded frame
-  drops each of those, and fits the others without them. But if that would keep a stroke that matters
-  less than an oversize one, all that matter less are dropped too.
-- An oversize stroke can fit in company, by a luckier order. It's kept if the whole frame fits.
-- Of two equally important strokes that aren't oversize, the later one in the file is dropped first.
-- A crowded frame keeps a number of the remaining strokes such that the next one wouldn't fit. It's
-  found by bisection, so a larger number that fits only by a luckier order may be missed.
-- Only the leading strokes are tried alone: 16 that aren't oversize, or up to about twice as many as
-  fit, and always the one that ends the fitting. An oversize stroke further down is dropped with the
-  rest, but it counts in the bisection, so it can change which lucky number is found.
-- Dropped strokes are reported from the least important up, and the later of two equals first,
-  whether or not they're oversize.
-- A stroke uses its points even where an area hides it, or its color is black.
 - An open stroke may be drawn from either end, and a closed one from any of its points.
 - If the usual spacing would step over an edge that's longer than the tolerance and lose its color, or
   would miss a dash between two points of the same color, the whole piece or flight is drawn at half
   the tolerance, or twice `min_speed` if that's more. That takes up to three times the points.
-- An edge that's no longer than the tolerance may get a neighbor's color.
-- There are no dots: a stroke with no length counts as kept, but draws nothing. Details that are
-  smaller than the tolerance may be lost too.
-- A show with an unknown field is refused.
+- An edge that's no longer than the tolerance may get a neighbor's color, and details that are smaller
+  than the tolerance may be lost.
+
+### Room in a frame
+- Leaving the center and parking there count toward a frame's points. Spare points are dark, and
+  spent parked.
+- A stroke uses its points even where an area hides it, or its color is black.
+- The room in a frame decides whether a stroke is kept, and not how it's drawn. One that has to be
+  flown is dropped if its flights don't fit, and isn't drawn with gaps instead.
+- A crowded frame keeps a number of strokes such that the next one wouldn't fit. It's found by
+  bisection, so a larger number that fits only by a luckier order may be missed.
+- Only the leading strokes are tried alone, to find the oversize ones: 16 that aren't oversize, or up
+  to about twice as many as fit, and always the one that ends the fitting. An oversize stroke further
+  down still counts in the bisection. Those that an oversize stroke outranks count too, unless the
+  bisection would then keep one of them.
+
+### Files and the report
+- A show with an unknown field is refused. Too many frames in all, or none, is a mistake in the show
+  too, and exits with 1.
+- An output that's named `.svg` is refused before anything is read.
+- An output file is replaced whole or not at all.
+- Dropped strokes are reported from the least important up, and the later of two equals first,
+  whether or not they're oversize.
 - Control characters and direction marks in a stroke's name are escaped or replaced in the report.
-- An output file is replaced whole or not at all, and can't be the show or one of the SVG files.
-- An output's name is refused before anything is read. Only the name that's given counts, so a link
-  with another name is followed, even to a drawing that isn't being read.
 
 ### Artwork
 - A shape's pieces are ordered like separate strokes, so other strokes may be drawn between them.
@@ -89,11 +80,11 @@
 - A size or radius of 0 leaves a shape out, and a negative one is refused. A missing `rx` or `ry` is
   the same as the other.
 - `inherit` is read. `currentColor`, and `rgb` with percentages or numbers over 255, can't be.
-- A prefix that's bound to SVG's namespace isn't an editor's, so `svg:path` is a path.
+- A prefix that's bound to SVG's namespace isn't an editor's, so `svg:path` is a path if `xmlns:svg`
+  says so.
 - A shape that's inside anything but groups is refused, unless it's hidden or skipped.
 - A `style` element is refused even where it's hidden, and so is an `xml-stylesheet` instruction.
 - A shape is refused if it's so large that floating point can't place it to within a unit. That takes
   over a billion times the size of the `viewBox`.
 - A file is UTF-8, UTF-16 with a byte-order mark, or ISO-8859-1 if it says so. An entity from the
   doctype may be used if it's plain text. Other files are never read.
-- Too many frames in all, or none, is a mistake in the show, and exits with 1.

@@ -17,14 +17,16 @@ each frame, and previews of what they'd draw.
 - `pack` also writes the stream, as an ILDA file in format 5.
 - `preview` plays the same points on the mirrors, and writes an animated PNG, from 16 to 2048 pixels
   wide. `--overlay` tints every pixel that holds any part of a forbidden area, and adds the dark beam's
-  path. The beam, lit or dark, is drawn over the tint.
+  path in gray. The beam, lit or dark, is drawn over the tint, so it can cover a small area wholly.
+  `preview` prints no report, so it doesn't say what was dropped. Run `check` to find that out.
 
 It exits with 1 for a mistake in the show or the artwork, 2 for a wrong argument or an unreadable
 file, and 3 if it can't write.
 
 An output whose name ends in `.svg`, in any letter case, is a wrong argument, so forgetting the name
 in `-o NAME frames/*.svg` doesn't cost you a drawing. Other names are protected only if they're being
-read, as the show or as artwork. Any other file is replaced.
+read, as the show or as artwork. Any other file is replaced. A link with another name is followed, even
+if it leads to a drawing that isn't being read.
 
 The guarantees are about the simulated beam. Real mirrors will differ, so a real projector still
 needs its own safety equipment.
@@ -74,7 +76,9 @@ show's `frames` may then be `[]`, as they are here:
     tmp/mirror-bench pack examples/hall.json examples/balloon.svg -o tmp/balloon.ild
 
 - **Shapes** are `path`, `line`, `polyline`, `polygon`, `rect`, `circle` and `ellipse`, in nested `g`,
-  with any `transform`. Lengths are plain numbers or `px`.
+  with any `transform`. Lengths are plain numbers or `px`. `transform-box` is ignored, and so are
+  `translate`, `rotate`, `scale` and sizes in `style`, so a shape that relies on them is misplaced or
+  has the wrong size, with no warning.
 - **The `viewBox`** is centered on the field, upright, and its longer side runs from -32000 to 32000.
   What's outside it is cut off. Curves become edges, to within an eighth of the tolerance.
 - **An arc** in a path draws nothing if its two ends are the same. To allow for rounding, they count
@@ -84,10 +88,12 @@ show's `frames` may then be `[]`, as they are here:
 - **A shape's color** is its `stroke`, or its `fill` if the stroke is missing, `none` or black. Write
   `#f80`, `#ff8000`, `rgb(255,128,0)` or one of the sixteen basic names, as an attribute or in `style`.
   A `stroke-opacity` or `fill-opacity` of 0 makes that color `none`, and a child can override it.
-  Only outlines are drawn, and widths, dashes, markers, filters and partial opacity are ignored.
+  Only outlines are drawn, and widths, dashes, markers, filters and partial opacity are ignored. So a
+  `stroke-width` of 0 is still lit.
 - **A shape is left out** if it's only black, has no length inside the `viewBox`, or is hidden by
   `display`, `visibility` or an `opacity` of 0. So are `defs`, `title`, `desc`, `metadata` and editors'
-  own elements.
+  own elements. An element whose prefix isn't declared, such as `svg:rect` with no `xmlns:svg`, is
+  taken for an editor's and skipped.
 - **Every other shape is one stroke,** however many pieces it has. They're numbered from 0 in the
   file's order, and named by their `id`. Set `data-importance` on a shape or a group to rank them.
 - **A file is refused** for any other visible element, such as `text`, `image` or `use`, so convert those
@@ -99,13 +105,24 @@ show's `frames` may then be `[]`, as they are here:
 
 ## Crowded frames
 
-A frame that can't hold all of its strokes first drops each *oversize* one, which wouldn't fit even
-alone, such as a backdrop. The others are fitted as though it had never been there, from the most
-important down, until one doesn't fit.
+A frame that can't hold all of its strokes is *crowded*. It drops each *oversize* stroke, which is one
+that wouldn't fit even alone, such as a backdrop. It fits the others from the most important down,
+with the earlier of two equals first, until one doesn't fit.
 
-A frame never keeps a stroke that matters less than one that it drops. So an oversize stroke spares
-those that are ranked the same or higher, but still takes the lower ones with it. Don't rank a
-backdrop above what's in front of it.
+A frame never keeps a stroke that matters less than one that it drops. So an oversize stroke takes all
+of the lower-ranked ones with it. Don't rank a backdrop above what's in front of it.
+
+The strokes that are ranked the same or higher are usually fitted as though the oversize one weren't
+there, but not always. The room that strokes need depends on the order in which they're drawn, and
+adding or removing one can change that order. So some strokes fit only by a lucky order:
+
+- An oversize stroke that takes a lesser one with it can also cost one that fitted only by a lucky
+  order, even if that one is ranked above it.
+- An oversize stroke that's far down among the dropped ones can change how many are kept, but only
+  where that number depends on a lucky order.
+- An oversize stroke can itself fit in company, by a lucky order. It's kept if the whole frame fits.
+- A *dot*, which is a stroke with no length, draws nothing and takes no points, though it's counted
+  like any other stroke. It can change the order of the other strokes, and so cost one.
 
 ## Flights and gaps
 
@@ -115,9 +132,10 @@ and passes its ends and awkward corners at speed. That can take several times as
 A stroke is also flown if pauses would miss a short dash at an end or a corner. Each piece of a
 shape is paused or flown by itself.
 
-If flying doesn't help, the stroke is drawn with its gaps, and the report names it. Expect that only
-if the spacing is under four times `min_speed`, the field's border leaves no room for a run-up, or the
-flights wouldn't fit in 65,535 points. Raise the tolerance, lower `min_speed`, or move the stroke.
+If flying doesn't help, the whole piece is drawn with pauses and their gaps, and the report names its
+stroke. Expect that only if the spacing is under four times `min_speed`, the field's border leaves no
+room for a run-up, or the flights wouldn't fit in 65,535 points. Raise the tolerance, lower
+`min_speed`, or move the stroke.
 
 ## What's proved
 
@@ -173,10 +191,8 @@ Two more things are proved, apart from the frames:
 - A polygon that isn't convex is refused. The proof that areas stay dark relies on that.
 - The program doesn't find an area in the way of a beam that's far from it.
 - A stroke isn't dropped when there's room for it, within the limits in NOTES.md.
-- Beside an oversize stroke, the same strokes are kept as without it, and they get the same points, so
-  long as it outranks none of them. If it does, a more important one may be lost too (see REVIEWS.md).
-  One that's far down among the dropped strokes can change how many are kept, but only where that
-  number depends on a lucky order.
+- Beside an oversize stroke that outranks none of them, the same strokes are kept as without it, and
+  they get the same points, but for the lucky orders in "Crowded frames".
 - Strokes that are crowded out take little more time than it takes to read, order and report them.
 - Artwork's edges and its true outlines inside the `viewBox` are within an eighth of the tolerance of
   each other. That's worked out in floating point. So of the nine eighths that a shape's light may
