@@ -97,14 +97,16 @@ test "preview animates the whole show, or draws one frame" with scenarios {
   })
 }
 
-fn write_hall(points_per_frame: Int, frames: Str = "") {
+const audience = `{"rectangle": {"from": [-32768, -32768], "to": [32767, -20000]}}`
+
+fn write_hall(points_per_frame: Int, frames: Str = "", forbidden: Str = audience) {
   write_file(
     "hall.json",
     """
       \{"points_per_second": 30000, "points_per_frame": {points_per_frame},
        "mirrors": \{"x": \{"hertz": 2000, "damping_percent": 65},
                    "y": \{"hertz": 1900, "damping_percent": 60}},
-       "forbidden": [\{"rectangle": \{"from": [-32768, -32768], "to": [32767, -20000]}}],
+       "forbidden": [{forbidden}],
        "frames": [{frames}]}
       """,
   )
@@ -561,5 +563,169 @@ test "a shape is oversize if its pieces don't fit together" with scenarios {
       frame 0: 1 of 2 strokes in 92 of 320 points; darkened 0 as forbidden, 0 as stopped
         dropped stroke 0 "O" (importance 0)
       """)
+  })
+}
+
+fn tick(x: Int, importance: Int = 0) -> Text {
+  """
+    \{"importance": {importance}, "colors": ["#00ff00"], "points": [[{x}, 0], [{x}, 800]]}
+    """
+}
+
+// It's oversize in all of these frames.
+fn waves(name: Str, importance: Int = 0) -> Text {
+  """
+    \{"name": "{name}", "importance": {importance}, "colors": ["#0000ff"],
+     "points": [[-30000, -9000], [30000, -9000], [-30000, -12000], [30000, -15000]]}
+    """
+}
+
+fn frames_of(drawings: [List<Text>]) -> Text {
+  drawings.map(drawing => "\{\"strokes\": [{drawing.join(", ")}]}").join(", ")
+}
+
+test "an oversize stroke is found behind the strokes that are tried alone at first" with scenarios {
+  with_tool(() => {
+    ticks = List.filled_by(26, at => tick(1000 * at - 12_000))
+    mixed = ticks[..18] + [waves("sea")] + ticks[18..] + [waves("deep")]
+    write_hall(520, frames_of([mixed, ticks]), forbidden: "")
+    expect run_command("check hall.json") == reported("""
+      frame 0: 21 of 28 strokes in 510 of 520 points; darkened 0 as forbidden, 1 as stopped
+        dropped stroke 27 "deep" (importance 0)
+        dropped stroke 26 (importance 0)
+        dropped stroke 25 (importance 0)
+        dropped stroke 24 (importance 0)
+        dropped stroke 23 (importance 0)
+        dropped stroke 22 (importance 0)
+        dropped stroke 18 "sea" (importance 0)
+      frame 1: 21 of 26 strokes in 510 of 520 points; darkened 0 as forbidden, 1 as stopped
+        dropped stroke 25 (importance 0)
+        dropped stroke 24 (importance 0)
+        dropped stroke 23 (importance 0)
+        dropped stroke 22 (importance 0)
+        dropped stroke 21 (importance 0)
+      """)
+  })
+}
+
+test "an oversize stroke takes a lesser one with it, though that empties the frame" with scenarios {
+  with_tool(() => {
+    pair = [tick(-12_000), waves("sea", 1)]
+    write_hall(400, frames_of([pair + [tick(-2000, 1), tick(8000, 2)], pair]), forbidden: "")
+    expect run_command("check hall.json") == reported("""
+      frame 0: 2 of 4 strokes in 88 of 400 points; darkened 0 as forbidden, 0 as stopped
+        dropped stroke 0 (importance 0)
+        dropped stroke 1 "sea" (importance 1)
+      frame 1: 0 of 2 strokes in 0 of 400 points; darkened 0 as forbidden, 0 as stopped
+        dropped stroke 0 (importance 0)
+        dropped stroke 1 "sea" (importance 1)
+      """)
+  })
+}
+
+const sluggish_show = """
+  \{"points_per_second": 30000, "points_per_frame": 2000, "tolerance": 64, "forbidden": [],
+   "mirrors": \{"x": \{"hertz": 400, "damping_percent": 150},
+               "y": \{"hertz": 400, "damping_percent": 150}},
+   "frames": [
+    \{"strokes": [\{"name": "hook", "colors": ["#ff0000", "#00ff00"],
+                  "points": [[0, 0], [5000, 0], [5000, 4000]]}]},
+    \{"strokes": [\{"name": "rim", "colors": ["#00ff00"], "points": [[20000, 0], [32767, 0]]}]},
+    \{"strokes": [
+      \{"name": "tick", "importance": 1, "colors": ["#00ff00"], "points": [[0, 0], [2000, 0]]},
+      \{"name": "zigzag", "colors": ["#00ff00"], "points": [
+        [0, 0], [1000, 1000], [2000, 0], [3000, 1000], [4000, 0], [5000, 1000], [6000, 0],
+        [7000, 1000], [8000, 0], [9000, 1000], [10000, 0], [11000, 1000], [12000, 0],
+        [13000, 1000], [14000, 0], [15000, 1000]]}]}]}
+  """
+
+test "on sluggish mirrors a stroke is flown, named for its gaps, or dropped" with scenarios {
+  with_tool(() => {
+    write_file("slow.json", sluggish_show)
+    expect run_command("pack slow.json -o out.ild") == CommandResult {
+      stdout: """
+        points are 95 units apart
+        frame 0: 1 of 1 strokes in 709 of 2000 points; darkened 0 as forbidden, 0 as stopped
+        frame 1: 1 of 1 strokes in 888 of 2000 points; darkened 0 as forbidden, 69 as stopped
+          gaps in stroke 0 "rim", where the beam is too slow or strays
+        frame 2: 1 of 2 strokes in 429 of 2000 points; darkened 0 as forbidden, 0 as stopped
+          dropped stroke 1 "zigzag" (importance 0)
+
+        """,
+    }
+  })
+}
+
+fn write_ray(forbidden: Str) {
+  ray = `{"name": "ray", "colors": ["#ff0000", "#0000ff"], `
+    + `"points": [[-20000, 0], [0, 0], [20000, 0]]}`
+  write_hall(1000, frames_of([[ray]]), forbidden)
+}
+
+const disc_and_wedge = `{"circle": {"center": [10000, 0], "radius": 3000}}, `
+  + `{"polygon": [[-14000, -2000], [-6000, -4000], [-9000, 8000]]}`
+
+test "the report counts the points that a circle and a polygon darken" with scenarios {
+  with_tool(() => {
+    write_ray(disc_and_wedge)
+    expect run_command("pack hall.json -o out.ild") == reported("""
+      frame 0: 1 of 1 strokes in 240 of 1000 points; darkened 54 as forbidden, 0 as stopped
+      """)
+  })
+}
+
+test "a mistake in the show is reported before an output that would overwrite it" with scenarios {
+  with_tool(() => {
+    (forbidden, exit_code, word) = each(
+      (disc_and_wedge, 2, "overwrite"),
+      (`{"polygon": [[0, 0], [10000, 0], [2000, 2000], [0, 10000]]}`, 1, "convex"),
+    )
+
+    write_ray(forbidden)
+    before = read_file("hall.json")
+    ran = run_command("pack hall.json -o ./hall.json")
+    expect ran.exit_code == exit_code and ran.stdout == "" and ran.stderr.contains(word)
+    expect read_file("hall.json") == before
+  })
+}
+
+test "an undeclared prefix is skipped, and a width of 0 and a translate are ignored"
+    with scenarios {
+  with_tool(() => {
+    write_hall(1000, forbidden: "")
+    write_file(
+      "a.svg",
+      """
+        <svg xmlns="http://www.w3.org/2000/svg" viewBox="0 0 640 640">
+        <rect id="backdrop" width="100%" height="100%"/>
+        <rect id="flat" width="90" height="90" fill="red" transform="scale(1,0)"/>
+        <other:rect id="pasted" width="90" height="90" fill="red"/>
+        <line id="stem" x1="320" y1="320" x2="320" y2="360" stroke="green" stroke-width="0"
+          style="translate:900px"/>
+        </svg>
+        """,
+    )
+    expect run_command("check hall.json a.svg") == reported("""
+      frame 0: 1 of 1 strokes in 56 of 1000 points; darkened 0 as forbidden, 0 as stopped
+      """)
+  })
+}
+
+test "an inherited transform-origin is named before a clip-path or a gradient" with scenarios {
+  with_tool(() => {
+    write_hall(1000, forbidden: "")
+    write_file(
+      "a.svg",
+      """
+        <svg xmlns="http://www.w3.org/2000/svg" viewBox="0 0 640 640">
+        <g transform-origin="center" clip-path="url(#wing)">
+        <line x1="320" y1="320" x2="320" y2="360" stroke="url(#dawn)" transform="rotate(5)"
+          transform-origin="inherit"/>
+        </g>
+        </svg>
+        """,
+    )
+    expect run_command("check hall.json a.svg")
+      == refused(1, "a.svg: line 3: <line>: {origin_message}")
   })
 }

@@ -154,6 +154,29 @@ test "a fit stands if it keeps nothing that an oversize stroke outranks" {
   expect expect_plain_fit(planner(110), drawing).kept == [0, 1, 3]
 }
 
+test "an oversize stroke that takes a lesser one can also cost one that fitted by a lucky order" {
+  pair = Mirrors { x: mirror(2000, 65), y: mirror(1900, 60) }
+  drawing = [
+    sketch([(24, 14), (21, 19)], 1),
+    sketch([(-18, 18), (-15, 18)], 1),
+    sketch([(21, -7), (20, -4)], 1),
+    sketch([(-7, -3), (-4, 1)], 1),
+    sketch([(5, -1), (8, -4)], 1),
+    sketch([(-1, 0), (0, 0)], -1),
+    sketch([(-32, -32), (32, -32), (32, 32), (-32, 32)], closed: true),
+  ]
+
+  expect planner(287, pair).plan(drawing[..6]).dropped.is_empty()
+  expect expect_plain_fit(planner(287, pair), drawing).kept == [0, 1, 2, 3]
+}
+
+test "a dot can change the order of the other strokes, and so cost one" {
+  bench = planner(104, Mirrors { x: mirror(2000, 65), y: mirror(1900, 60) })
+  drawing = [dot(-5, -30), sketch([(-2, 4), (0, 3)]), sketch([(9, -6), (11, -3)])]
+  expect bench.plan(drawing[1..]).dropped.is_empty()
+  expect bench.plan(drawing).dropped == [2]
+}
+
 test "oversize strokes are found on both sides of the count that's tried at first" {
   dots = List.filled(first_try + each(-2, -1, 0, 1), dot(0, 0))
   lead = List.filled(each(0, 1), line(0))
