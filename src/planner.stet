@@ -32,11 +32,13 @@ pub data Plan { frame: Frame, kept: List<Int>, legs: List<Leg>, dropped: List<In
 data Tracing { samples: List<Sample> = [], legs: List<Leg> = [] }
 
 // Some strokes that fit together, with the most important first.
-data Fit { kept: List<Int>, tracing: Tracing }
+data Fit { kept: List<Int> = [], tracing: Tracing = Tracing {} }
 
-// The first `fitting` strokes of a ranking fit, as `traced`. The first `too_many` don't, or there
-// aren't that many.
-data Search { fitting: Size = 0, traced: Tracing = Tracing {}, too_many: Int }
+// `best` has the most leading strokes of a ranking that are known to fit. The first `too_many`
+// don't, or there aren't that many.
+data Search { best: Fit = Fit {}, too_many: Int }
+
+fn Search.fitting(self) -> Size { @best.kept.size }
 
 // The leading strokes of a ranking, each tried alone. Both lists keep its order.
 data Sifted { oversize: List<Int> = [], others: List<Int> = [] }
@@ -137,21 +139,10 @@ fn without(ranking: [Int], kept: [Int]) -> List<Int> {
 // A crowded frame drops its oversize strokes, and fits the others as if those weren't there.
 fn Planner.choose(self, drawing: [Stroke], ranking: [Int]) -> Fit {
   proved require is_ranked(drawing, ranking)
-  claim @is_drawn(result.tracing.samples, result.tracing.legs, all_pieces(drawing, result.kept))
-  claim if result.kept.is_empty() {
-    result.tracing == Tracing {}
-  } else {
-    @try_tracing(gather_pieces(drawing, result.kept)) == result.tracing
-  }
-
-  claim leads(drawing, result.kept, ranking)
+  claim @is_sound(drawing, result) and leads(drawing, result.kept, ranking)
   claim if ranking.size == 1 { result.kept.is_empty() == @is_oversize(drawing[ranking[0]]) }
   claim result.kept == ranking or every kept in result.kept { not @is_oversize(drawing[kept]) }
-  claim if result.kept.is_empty() {
-    every index in ranking {
-      @is_oversize(drawing[index]) or drawing[index].importance < drawing[ranking[0]].importance
-    }
-  }
+  claim if result.kept.is_empty() { @leads_with_oversize(drawing, ranking) }
 
   // A frame that fits whole, or has no oversize stroke, is left as `trace_most` has it.
   claim if @trace_most(drawing, ranking) returns plain {
@@ -160,12 +151,32 @@ fn Planner.choose(self, drawing: [Stroke], ranking: [Int]) -> Fit {
     }
   }
 
-  // This comes first, since an oversize stroke may fit in company, by a luckier order.
+  // The whole frame is tried first, since an oversize stroke may fit in company by a lucky order.
+  // This is only the first half of `trace_most`. The bisection waits, because it would be wasted on
+  // a frame that turns out to have a backdrop, and has to be fitted again without it.
   search = @bracket(drawing, ranking)
-  if search.fitting == ranking.size { return @bisect(drawing, ranking, search) }
+  if search.fitting() == ranking.size { return take search.best }
 
-  // Trying every stroke alone would cost far more than the fitting, so only the leading ones are
-  // tried. They have to include all that are kept, and the one that ends the fitting.
+  (sifted, fit) = @fit_without_oversize(drawing, ranking, search)
+  @drop_outranked(drawing, ranking, sifted, fit)
+}
+
+// Fits a crowded frame without its oversize strokes. If it finds none, it carries on with `search`.
+//
+// Trying every stroke alone would cost far more than the fitting, so only the leading ones are
+// tried. They have to include all that are kept, and the one that ends the fitting.
+fn Planner.fit_without_oversize(
+  self,
+  drawing: [Stroke],
+  ranking: [Int],
+  take search: Search,
+) -> (Sifted, Fit) {
+  proved require is_ranked(drawing, ranking) and @has_searched(drawing, ranking, search)
+  claim @has_fitted_others(drawing, ranking, result.0, result.1)
+  claim if @bisect(drawing, ranking, old search) returns plain {
+    if result.0.oversize.is_empty() { result.1 == plain }
+  }
+
   var sifted = Sifted {}
   @sift(drawing, ranking, min_sifted, edit sifted)
   var fit = if sifted.oversize.is_empty() {
@@ -184,9 +195,24 @@ fn Planner.choose(self, drawing: [Stroke], ranking: [Int]) -> Fit {
     if sifted.oversize.size > found { fit = @trace_most(drawing, sifted.candidates(ranking)) }
   }
 
-  prove if fit.kept.is_empty() { sifted.others.is_empty() and sifted.size() == ranking.size }
+  (sifted, fit)
+}
 
-  // No stroke may be kept that matters less than a dropped one, even an oversize one.
+// No stroke may be kept that matters less than a dropped one, even an oversize one. If `fit` keeps
+// any, the frame is fitted again without all that the foremost oversize stroke outranks.
+fn Planner.drop_outranked(
+  self,
+  drawing: [Stroke],
+  ranking: [Int],
+  sifted: Sifted,
+  take fit: Fit,
+) -> Fit {
+  proved require is_ranked(drawing, ranking) and @has_fitted_others(drawing, ranking, sifted, fit)
+  claim @is_sound(drawing, result) and leads(drawing, result.kept, ranking)
+  claim every kept in result.kept { sifted.others.has(kept) }
+  claim if sifted.oversize.is_empty() { result == old fit }
+  claim if result.kept.is_empty() { @leads_with_oversize(drawing, ranking) }
+
   foremost = sifted.oversize.first() else return fit
   least = drawing[foremost].importance
   proof prefix_leads(drawing, fit.kept, sifted.others)
@@ -236,49 +262,42 @@ fn Planner.trace_most(self, drawing: [Stroke], ranking: [Int]) -> Fit {
 // Doubles the count until it's too many, or all of the strokes fit.
 fn Planner.bracket(self, drawing: [Stroke], ranking: [Int]) -> Search {
   claim @has_searched(drawing, ranking, result)
-  claim result.fitting == ranking.size or result.too_many <= ranking.size
+  claim result.fitting() == ranking.size or result.too_many <= ranking.size
 
   var search = Search { too_many: ranking.size + 1 }
-  while search.fitting < ranking.size and search.too_many > ranking.size {
-    count = min(max(2 * search.fitting, first_try), ranking.size)
+  while search.fitting() < ranking.size and search.too_many > ranking.size {
+    count = min(max(2 * search.fitting(), first_try), ranking.size)
     @try_count(drawing, ranking, count, edit search)
   }
 
   search
 }
 
+// Halves the gap between the count that fits and the one that's too many, until they're neighbors.
 fn Planner.bisect(self, drawing: [Stroke], ranking: [Int], take search: Search) -> Fit {
   proved require @has_searched(drawing, ranking, search)
-  claim result.kept.is_prefix_of(ranking)
-  claim old search.fitting <= result.kept.size < old search.too_many
-  claim if result.kept.is_empty() {
-    result.tracing == Tracing {}
-  } else {
-    @try_tracing(gather_pieces(drawing, result.kept)) == result.tracing
-  }
-
+  claim @is_sound(drawing, result) and result.kept.is_prefix_of(ranking)
+  claim (old search).fitting() <= result.kept.size < old search.too_many
   claim if result.kept.size <= 1
       and ranking.first() is some(first)
       and drawing.get(first) is some(stroke) {
     result.kept.is_empty() == @is_oversize(stroke)
   }
 
-  claim @is_drawn(result.tracing.samples, result.tracing.legs, all_pieces(drawing, result.kept))
-
-  while search.fitting + 1 < search.too_many {
-    @try_count(drawing, ranking, (search.fitting + search.too_many) / 2, edit search)
+  while search.fitting() + 1 < search.too_many {
+    @try_count(drawing, ranking, (search.fitting() + search.too_many) / 2, edit search)
   }
 
-  Fit { kept: ranking[..search.fitting], tracing: take search.traced }
+  take search.best
 }
 
 fn Planner.try_count(self, drawing: [Stroke], ranking: [Int], count: Size, edit search: Search) {
   proved require @has_searched(drawing, ranking, search)
-    and search.fitting < count < search.too_many
+    and search.fitting() < count < search.too_many
   claim @has_searched(drawing, ranking, search)
 
-  if @try_tracing(gather_pieces(drawing, ranking[..count])) is some(more) {
-    (search.fitting, search.traced) = (count, more)
+  if @try_tracing(gather_pieces(drawing, ranking[..count])) is some(tracing) {
+    search.best = Fit { kept: ranking[..count], tracing }
   } else {
     search.too_many = count
   }

@@ -1,4 +1,5 @@
-// Why dropping oversize strokes never keeps one that matters less than one that's dropped.
+// What the steps of choosing a frame's strokes promise each other, and why dropping oversize
+// strokes never keeps one that matters less than one that's dropped.
 part of planner
 
 // Some of a drawing's indexes, each only once, with the most important first.
@@ -20,15 +21,28 @@ spec fn leads(drawing: [Stroke], kept: [Int], ranking: [Int]) -> Bool {
   }
 }
 
-spec fn Planner.has_searched(self, drawing: [Stroke], ranking: [Int], search: Search) -> Bool {
-  Search { fitting, traced, too_many } = search
-  fitting < too_many <= ranking.size + 1
-    and @is_drawn(traced.samples, traced.legs, all_pieces(drawing, ranking[..fitting]))
-    and (if fitting == 0 {
-      traced == Tracing {}
+// Whether a fit's tracing draws its strokes, and is just what they'd get with no others around.
+spec fn Planner.is_sound(self, drawing: [Stroke], fit: Fit) -> Bool {
+  @is_drawn(fit.tracing.samples, fit.tracing.legs, all_pieces(drawing, fit.kept))
+    and if fit.kept.is_empty() {
+      fit.tracing == Tracing {}
     } else {
-      @try_tracing(gather_pieces(drawing, ranking[..fitting])) == traced
-    })
+      @try_tracing(gather_pieces(drawing, fit.kept)) == fit.tracing
+    }
+}
+
+// Whether all of a ranking's most important strokes are oversize.
+spec fn Planner.leads_with_oversize(self, drawing: [Stroke], ranking: [Int]) -> Bool {
+  every index in ranking {
+    @is_oversize(drawing[index]) or drawing[index].importance < drawing[ranking[0]].importance
+  }
+}
+
+spec fn Planner.has_searched(self, drawing: [Stroke], ranking: [Int], search: Search) -> Bool {
+  (fitting, too_many) = (search.best.kept.size, search.too_many)
+  fitting < too_many <= ranking.size + 1
+    and search.best.kept.is_prefix_of(ranking)
+    and @is_sound(drawing, search.best)
     and if ranking.first() is some(first) and drawing.get(first) is some(stroke) {
       (fitting != 1 or not @is_oversize(stroke)) and (too_many != 1 or @is_oversize(stroke))
     } else {
@@ -48,6 +62,20 @@ spec fn Planner.has_sifted(self, drawing: [Stroke], ranking: [Int], sifted: Sift
       ranking[..size].has(index) and not @is_oversize(drawing[index])
     })
     and every index in ranking[..size] { sifted.oversize.has(index) or sifted.others.has(index) }
+}
+
+// Whether a fit has the leading strokes that aren't oversize, and is only empty if there are none.
+spec fn Planner.has_fitted_others(
+  self,
+  drawing: [Stroke],
+  ranking: [Int],
+  sifted: Sifted,
+  fit: Fit,
+) -> Bool {
+  @has_sifted(drawing, ranking, sifted)
+    and @is_sound(drawing, fit)
+    and fit.kept.is_prefix_of(sifted.others)
+    and (fit.kept.size > 0 or sifted.oversize.size == ranking.size)
 }
 
 proof fn prefix_leads(drawing: [Stroke], kept: [Int], ranking: [Int]) {
