@@ -25,6 +25,9 @@ pub const max_capacity = 65_535
 
 pub data FrameFull {}
 
+// The two ways to draw a piece.
+type Manner = pausing | flying
+
 // How a piece was drawn.
 pub type Outcome =
   | paused  // whole, with pauses at its corners
@@ -100,7 +103,7 @@ pub fn Tracer.trace(edit self, edges: [Edge]) -> Leg fails FrameFull {
 
   if edges.is_empty() { return Leg {} }
   before = @mark()
-  if @try_pauses(edges, @capacity) is some(paused) {
+  if @try_drawing(edges, :pausing, @capacity) is some(paused) {
     if paused.outcome is not :broken or @tuning.spacing <= @min_speed { return paused }
   } else {
     @rewind(before)
@@ -109,7 +112,7 @@ pub fn Tracer.trace(edit self, edges: [Edge]) -> Leg fails FrameFull {
 
   // A lack of room in this frame mustn't decide whether the piece has gaps.
   @rewind(before)
-  if @try_flights(edges, before.size + max_capacity) is some(flown) {
+  if @try_drawing(edges, :flying, before.size + max_capacity) is some(flown) {
     if @samples.size > @capacity { fail FrameFull {} }
     return flown
   }
@@ -124,28 +127,26 @@ fn Tracer.fits_when_flown(edit self, edges: [Edge]) -> Bool {
   claim @continues(old self)
 
   before = @mark()
-  if @tuning.spacing <= @min_speed or @try_flights(edges, @capacity) is none { return false }
+  if @tuning.spacing <= @min_speed or @try_drawing(edges, :flying, @capacity) is none {
+    return false
+  }
+
   @rewind(before)
-  @try_pauses(edges, before.size + max_capacity)?.outcome != :paused
+  @try_drawing(edges, :pausing, before.size + max_capacity)?.outcome != :paused
 }
 
-// These two return none if the samples would outgrow `limit`, which may be past the frame's end.
-fn Tracer.try_pauses(edit self, edges: [Edge], limit: Size) -> Leg? {
+// Returns none if flights leave a gap, or if the samples would outgrow `limit`. That stands in for
+// the capacity during the try, and may be past the frame's end.
+fn Tracer.try_drawing(edit self, edges: [Edge], manner: Manner, limit: Size) -> Leg? {
   claim @continues(old self)
   claim if result is some(leg) { @has_traced(old self, edges, leg) }
 
   capacity = replace(edit @capacity, limit)
-  leg: Leg? = @trace_with_pauses(edges) catch FrameFull(_) { none }
-  @capacity = capacity
-  leg
-}
+  leg: Leg? = match manner {
+    :pausing => @trace_with_pauses(edges) catch FrameFull(_) { none }
+    :flying => @fly(edges) catch FrameFull(_) { none }
+  }
 
-fn Tracer.try_flights(edit self, edges: [Edge], limit: Size) -> Leg? {
-  claim @continues(old self)
-  claim if result is some(leg) { @has_traced(old self, edges, leg) }
-
-  capacity = replace(edit @capacity, limit)
-  leg = @fly(edges) catch FrameFull(_) { none }
   @capacity = capacity
   leg
 }
