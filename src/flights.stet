@@ -32,12 +32,7 @@ fn Tracer.fly_some(edit self, edges: [Edge]) -> Flight? fails FrameFull {
   claim if succeeds and result is some(flight) {
     @adds_only(old self, edges)
       and @lights_ends(flight.start, edges, 2 * flight.edge_count)
-      and @has_traveled(
-        old self,
-        flight.start,
-        edges[0].from,
-        run_up_length(@mirrors, @tuning.tolerance, @min_speed),
-      )
+      and @has_traveled(old self, flight.start, edges[0].from, @run_up(:flying))
   }
 
   before = @mark()
@@ -66,9 +61,51 @@ fn Tracer.flight_course(self, edges: [Edge]) -> Course {
   // At full speed, no sample might be wholly near a short edge.
   gentle = @gentle_spacing()
   Course {
+    manner: :flying,
     spacing: min(@tuning.spacing * fine_per_unit, max(chord(edges[..straight]).length, gentle)),
-    run_up: run_up_length(@mirrors, @tuning.tolerance, @min_speed),
     straight,
+  }
+}
+
+// Takes a run-up to some edges, and goes along them. It gives up at its first gap.
+fn Tracer.pass_in_flight(edit self, edges: [Edge], spacing: Int, straight: Size) -> Pass
+    fails FrameFull {
+  claim @continues(old self)
+  claim if succeeds { @has_made_pass(old self, edges, :flying, result) }
+
+  first = chord(edges[..straight])
+  var pass = @begin_pass(first, spacing, @run_up(:flying))
+  pass.approaching = first
+  spec arrived = self
+  @aim_along(first, straight - 1, edges, edit pass)
+  for at in straight..edges.size {
+    invariant @continues_pass(arrived, edges, arrived.samples.size, pass)
+
+    @turn_onto(edges[at], edges, edit pass)
+    if pass.coverage.has_gap { return pass }
+    @aim_along(edges[at], at, edges, edit pass)
+  }
+
+  last = if straight == edges.size { first } else { edges[edges.size - 1] }
+  @run_out(last, edges, edit pass)
+  pass
+}
+
+// Aims on past the end of the last line until the beam has caught up with that end. It then goes on
+// while more light could still make the pass whole, unless the border has stopped the aim.
+fn Tracer.run_out(edit self, last: Edge, edges: [Edge], edit pass: Pass) fails FrameFull {
+  proved require @is_in_pass(edges, pass)
+  claim @continues_pass(old self, edges, old pass.start, pass)
+
+  loop {
+    invariant @continues_pass(old self, edges, old pass.start, pass)
+
+    aim = last.point_at(last.length + pass.distance)
+    is_moving = aim != @aim
+    @move_in_light(aim, edges, edit pass)
+    may_do_more = is_moving and not pass.coverage.is_whole(edges) and not pass.coverage.has_gap
+    if @has_caught_up(last) and not may_do_more { return }
+    pass.distance += pass.spacing
   }
 }
 

@@ -37,16 +37,19 @@ pub type Outcome =
 // The samples in `start..end` draw one piece. The travel to it is over by then.
 pub data Leg { start: Size = 0, end: Size = 0, outcome: Outcome = :paused }
 
-// How to aim along some edges. The first `straight` of them are taken as one line. The spacing is
-// in fine units. Only a flight has a run-up.
-data Course { spacing: Int, run_up: Size = 0, straight: Size = 1 }
+// How to aim along some edges. The spacing is in fine units. A flight takes the first `straight` of
+// them as one line.
+data Course { manner: Manner, spacing: Int, straight: Size = 1 }
 
-// One pass along some edges, from the sample `start` on. The beam's edge may be several behind the
-// aim's. During a run-up, `approaching` is the line that the beam hasn't reached yet.
+// One pass along some edges, from the sample `start` on. The next aim is `distance` along the aim's
+// edge, in fine units like the spacing. The beam's edge may be several behind the aim's. During a
+// run-up, `approaching` is the line that the beam hasn't reached yet.
 data Pass {
   start: Size,
+  spacing: Int,
+  distance: Int,
   coverage: Coverage,
-  approaching: Edge?,
+  approaching: Edge? = none,
   aim_edge: Size = 0,
   beam_edge: Size = 0,
   has_missed_color: Bool = false,
@@ -80,12 +83,7 @@ pub spec fn Tracer.continues(self, before: Tracer) -> Bool {
 // Whether the added samples are dark travel to some edges, and then a leg that draws them.
 pub spec fn Tracer.has_traced(self, before: Tracer, edges: [Edge], leg: Leg) -> Bool {
   if edges.size == 0 { return self == before and leg == Leg {} }
-  run_up = if leg.outcome is :flown {
-    run_up_length(@mirrors, @tuning.tolerance, @min_speed)
-  } else {
-    0
-  }
-
+  run_up = @run_up(if leg.outcome is :flown { :flying } else { :pausing })
   @adds_only(before, edges)
     and leg.end == @samples.size
     and @has_traveled(before, leg.start, edges[0].from, run_up)
@@ -156,13 +154,21 @@ fn Tracer.trace_with_pauses(edit self, edges: [Edge]) -> Leg fails FrameFull {
   claim if succeeds { @has_traced(old self, edges, result) }
 
   spacing = min(@tuning.spacing * fine_per_unit, edges.sum(edge => edge.length) / min_piece_points)
-  pass = @draw(edges, Course { spacing })
+  pass = @draw(edges, Course { manner: :pausing, spacing })
   outcome = if pass.coverage.is_whole(edges) { Outcome.paused } else { :broken }
   Leg { start: pass.start, end: @samples.size, outcome }
 }
 
 // A spacing, in fine units, at which the whole of a sample is near any detail that it passes.
 fn Tracer.gentle_spacing(self) -> Int { max(@tuning.tolerance / 2, 2 * @min_speed) * fine_per_unit }
+
+// How many units before its first edge a pass begins.
+fn Tracer.run_up(self, manner: Manner) -> Int {
+  match manner {
+    :pausing => 0
+    :flying => run_up_length(@mirrors, @tuning.tolerance, @min_speed)
+  }
+}
 
 fn Tracer.mark(self) -> Mark { Mark { size: @samples.size, aim: @aim, beam: @beam } }
 
@@ -218,11 +224,7 @@ fn Tracer.move_in_dark(edit self, aim: Point) fails FrameFull {
 // Makes a pass along some edges, and does it again more slowly if it stepped over a color.
 fn Tracer.draw(edit self, edges: [Edge], course: Course) -> Pass fails FrameFull {
   claim @continues(old self)
-  claim if succeeds {
-    @adds_only(old self, edges)
-      and @lights_ends(result.start, edges, result.coverage.ends)
-      and @has_traveled(old self, result.start, edges[0].from, course.run_up)
-  }
+  claim if succeeds { @has_made_pass(old self, edges, course.manner, result) }
 
   before = @mark()
   pass = @make_pass(edges, course)
@@ -231,69 +233,90 @@ fn Tracer.draw(edit self, edges: [Edge], course: Course) -> Pass fails FrameFull
   @make_pass(edges, Course { ..course, spacing: @gentle_spacing() })
 }
 
-// Travels to some edges, and makes one pass along them. A flight gives up at its first gap.
-//
-// Points are evenly spaced along all of the edges, so a curve of many short ones costs no more than
-// its length. The spacing only starts again after a pause.
 fn Tracer.make_pass(edit self, edges: [Edge], course: Course) -> Pass fails FrameFull {
+  match course.manner {
+    :pausing => @pass_with_pauses(edges, course.spacing)
+    :flying => @pass_in_flight(edges, course.spacing, course.straight)
+  }
+}
+
+// Travels to some edges, and goes along them from a pause at their start to a pause at their end.
+fn Tracer.pass_with_pauses(edit self, edges: [Edge], spacing: Int) -> Pass fails FrameFull {
   claim @continues(old self)
-  claim if succeeds {
-    @adds_only(old self, edges)
-      and @lights_ends(result.start, edges, result.coverage.ends)
-      and @has_traveled(old self, result.start, edges[0].from, course.run_up)
-  }
+  claim if succeeds { @has_made_pass(old self, edges, :pausing, result) }
 
-  Course { spacing, straight, .. } = course
-  run_up = course.run_up * fine_per_unit
-  first = chord(edges[..straight])
-  @travel_to(first.point_at(-run_up))
-
-  is_flight = run_up > 0
-  var pass = Pass {
-    start: @samples.size,
-    coverage: Coverage(first.from, @tuning.tolerance),
-    approaching: if is_flight { first } else { none },
-  }
-
+  var pass = @begin_pass(edges[0], spacing, @run_up(:pausing))
   spec arrived = self
-  var distance = spacing - run_up
-  for at in straight - 1..edges.size {
-    invariant @is_in_pass(arrived, edges, pass)
+  for at, edge in edges {
+    invariant @continues_pass(arrived, edges, arrived.samples.size, pass)
 
-    edge = if at < straight { first } else { edges[at] }
-    while at >= straight and not @can_turn_onto(edge) {
-      invariant @is_in_pass(arrived, edges, pass)
-
-      @move_in_light(edge.from, edges, edit pass)
-      distance = spacing
-    }
-
-    if is_flight and pass.coverage.has_gap { return pass }
-    pass.aim_edge = at
-    while distance < edge.length {
-      invariant @is_in_pass(arrived, edges, pass)
-
-      @move_in_light(edge.point_at(distance), edges, edit pass)
-      distance += spacing
-    }
-
-    distance -= edge.length
+    if at > 0 { @turn_onto(edge, edges, edit pass) }
+    @aim_along(edge, at, edges, edit pass)
   }
 
   // The light stays on while the beam catches up with the end.
-  last = if straight == edges.size { first } else { edges[edges.size - 1] }
-  near_end = last.length / fine_per_unit - @tuning.tolerance / 4
+  last = edges[edges.size - 1]
   loop {
-    // The last corner is counted in the same way as the others.
-    invariant @is_in_pass(arrived, edges, pass)
+    invariant @continues_pass(arrived, edges, arrived.samples.size, pass)
 
-    aim = if is_flight { last.point_at(last.length + distance) } else { last.to }
-    is_running_out = is_flight and aim != @aim
-    @move_in_light(aim, edges, edit pass)
-    may_do_more = is_running_out and not pass.coverage.is_whole(edges) and not pass.coverage.has_gap
-    if last.progress(@beam.spot()) >= near_end and not may_do_more { return pass }
-    distance += spacing
+    @move_in_light(last.to, edges, edit pass)
+    if @has_caught_up(last) { return pass }
   }
+}
+
+// Travels to where a pass begins, which is `run_up` units before the start of its first line.
+fn Tracer.begin_pass(edit self, first: Edge, spacing: Int, run_up: Size) -> Pass fails FrameFull {
+  claim @adds_only(old self, [])
+  claim if succeeds {
+    @has_traveled(old self, result.start, first.from, run_up) and result.start == @samples.size
+  }
+
+  distance = -run_up * fine_per_unit
+  @travel_to(first.point_at(distance))
+  Pass {
+    start: @samples.size,
+    spacing,
+    distance: distance + spacing,
+    coverage: Coverage(first.from, @tuning.tolerance),
+  }
+}
+
+// Pauses at the corner before an edge, for as long as the beam needs.
+fn Tracer.turn_onto(edit self, edge: Edge, edges: [Edge], edit pass: Pass) fails FrameFull {
+  proved require @is_in_pass(edges, pass)
+  claim @continues_pass(old self, edges, old pass.start, pass)
+
+  while not @can_turn_onto(edge) {
+    invariant @continues_pass(old self, edges, old pass.start, pass)
+
+    @move_in_light(edge.from, edges, edit pass)
+    pass.distance = pass.spacing
+  }
+}
+
+// Moves the aim along a line that ends where the edge at index `at` does.
+//
+// Points are evenly spaced along all of the edges, so a curve of many short ones costs no more than
+// its length. The spacing only starts again after a pause.
+fn Tracer.aim_along(edit self, line: Edge, at: Size, edges: [Edge], edit pass: Pass)
+    fails FrameFull {
+  proved require @is_in_pass(edges, pass)
+  claim @continues_pass(old self, edges, old pass.start, pass)
+
+  pass.aim_edge = at
+  while pass.distance < line.length {
+    invariant @continues_pass(old self, edges, old pass.start, pass)
+
+    @move_in_light(line.point_at(pass.distance), edges, edit pass)
+    pass.distance += pass.spacing
+  }
+
+  pass.distance -= line.length
+}
+
+// Whether the beam is level with the end of a pass's last line, or nearly so.
+fn Tracer.has_caught_up(self, last: Edge) -> Bool {
+  last.progress(@beam.spot()) >= last.length / fine_per_unit - @tuning.tolerance / 4
 }
 
 // Whether the beam is lined up behind an edge, so that it can follow without cutting the corner. On
@@ -304,10 +327,9 @@ fn Tracer.can_turn_onto(self, edge: Edge) -> Bool {
 }
 
 fn Tracer.move_in_light(edit self, aim: Point, edges: [Edge], edit pass: Pass) fails FrameFull {
-  proved require pass.coverage.tolerance == @tuning.tolerance and pass.start <= @samples.size
-  proved require @lights_ends(pass.start, edges, pass.coverage.ends)
-  claim @adds_only(old self, edges) and @lights_ends(pass.start, edges, pass.coverage.ends)
-  claim pass.coverage.tolerance == @tuning.tolerance and pass.start == old pass.start
+  proved require @is_in_pass(edges, pass)
+  claim @adds_only(old self, edges) and pass.start == old pass.start
+  claim @is_in_pass(edges, pass)
 
   sweep = @mirrors.sweep(@beam, aim)
   if pass.approaching is some(line) and line.progress(sweep.end.spot()) < -@tuning.tolerance / 4 {

@@ -41,12 +41,29 @@ pub spec fn Tracer.lights(self, start: Int, edges: [Edge], end: End) -> Bool {
   }
 }
 
-// Whether a pass that began at the tracer `before` has an honest count of its corners.
-spec fn Tracer.is_in_pass(self, before: Tracer, edges: [Edge], pass: Pass) -> Bool {
-  @adds_only(before, edges)
-    and pass.start == before.samples.size
+// Whether a pass has an honest count of the edges' ends that it has lit.
+spec fn Tracer.is_in_pass(self, edges: [Edge], pass: Pass) -> Bool {
+  pass.start <= @samples.size
     and pass.coverage.tolerance == @tuning.tolerance
     and @lights_ends(pass.start, edges, pass.coverage.ends)
+}
+
+// Whether the added samples are more of the pass that began at the sample `start`.
+spec fn Tracer.continues_pass(self, before: Tracer, edges: [Edge], start: Int, pass: Pass) -> Bool {
+  @adds_only(before, edges) and @is_in_pass(edges, pass) and pass.start == start
+}
+
+// Whether the added samples are dark travel to some edges or their run-up, and then one pass.
+spec fn Tracer.has_made_pass(
+  self,
+  before: Tracer,
+  edges: [Edge],
+  manner: Manner,
+  pass: Pass,
+) -> Bool {
+  @adds_only(before, edges)
+    and @is_in_pass(edges, pass)
+    and @has_traveled(before, pass.start, edges[0].from, @run_up(manner))
 }
 
 // A point that's lit stays lit when there are more samples, and more edges.
