@@ -2,10 +2,13 @@
 import ./nearness { Tolerance }
 import ./samples { dark }
 import ./strokes { Piece, Stroke }
+import ./svg/effects { Effect }
 import ./svg/elements { Element }
 import ./svg/faults { Fault }
+import ./svg/segments { Subpath }
 import ./svg/shapes { Kind }
 import ./svg/styles { Style }
+import ./svg/transforms { Transform }
 import ./svg/views { View }
 
 const svg_namespace = "http://www.w3.org/2000/svg"
@@ -69,6 +72,9 @@ fn Reader.enter(edit self, element: Element) -> Parent? {
   Parent { style, is_group: false }
 }
 
+// Returns none for a shape that gives no light, since it's black or none of it shows. That can only
+// be refused for its geometry. Any other shape is refused for the first fault that it has in its
+// geometry, its effect and its color, in that order.
 fn stroke_of(kind: Kind, element: Element, style: Style, view: View) -> Stroke? {
   paint = style.paint()
   if paint == :color(dark) {
@@ -77,15 +83,14 @@ fn stroke_of(kind: Kind, element: Element, style: Style, view: View) -> Stroke? 
     return none
   }
 
-  // Without its origin, there's no telling whether the shape is in view.
   outline = shapes.outline(kind, element)
-  if style.needs_origin and outline.any(subpath => subpath.has_length()) {
-    fail Fault.unsupported_effect("transform with a transform-origin")
+  if style.effect is some(effect) {
+    if could_show(outline, effect, style.transform, view) { fail Fault.unsupported_effect(effect) }
+    return none
   }
 
   runs = view.place(outline, style.transform)
   if runs.is_empty() { return none }
-  if style.effect is some(effect) { fail Fault.unsupported_effect(effect) }
   color = match paint {
     :color(known) => known
     :unknown(fault) => fail fault
@@ -96,4 +101,11 @@ fn stroke_of(kind: Kind, element: Element, style: Style, view: View) -> Stroke? 
     importance: style.importance,
     pieces: runs.map(run => Piece { colors: [color], closed: run.closed, points: run.points }),
   }
+}
+
+// Whether any of an outline might be in view if its effect were drawn. There's no telling where an
+// effect that moves it would put it.
+fn could_show(outline: [Subpath], effect: Effect, transform: Transform, view: View) -> Bool {
+  (effect.moves_shape and outline.any(subpath => subpath.has_length()))
+    or not view.place(outline, transform).is_empty()
 }

@@ -1,5 +1,6 @@
 // Why an element is refused.
 import json
+import ./effects { Effect }
 
 const max_shown_bytes = 60
 
@@ -10,7 +11,7 @@ pub type Fault =
   | unknown_unit(Text, Text)
   | negative(Text, Text)
   | unknown_color(Text, Text)
-  | unsupported_effect(Text)
+  | unsupported_effect(Effect)
   | unsupported
   | misplaced
   | wrong_root
@@ -24,7 +25,7 @@ pub fn Fault.message(self) -> Text {
     :unknown_unit(name, value) => "{name} {excerpt(value)} must be a plain number or px"
     :negative(name, value) => "{name} {excerpt(value)} can't be negative"
     :unknown_color(name, value) => "can't read the {name} color {excerpt(value)}"
-    :unsupported_effect(effect) => "a {effect} on a shape or its group isn't supported"
+    :unsupported_effect(effect) => "{effect.description} on a shape or its group isn't supported"
     :unsupported => "only paths, basic shapes and groups can be drawn"
     :misplaced => "it can only be drawn inside groups"
     :wrong_root => "the root element must be <svg>"

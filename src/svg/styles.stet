@@ -1,14 +1,14 @@
 // An element's properties, and what it inherits from the groups around it.
 import html/css_syntax
 import ../samples { dark }
+import ./effects { Effect }
 import ./elements { Element }
 import ./faults { Fault }
 import ./paints { Paint }
 import ./transforms { Transform }
 
-// `effect` names something on the element, or on a group around it, that would change how a shape
-// looks and can't be drawn. `has_origin` says that the element has a `transform-origin`, and
-// `needs_origin` that `transform` is wrong without one, which may be a group's.
+// `effect` is on the element, or on a group around it. `has_origin` is only the element's own
+// `transform-origin`, which does nothing by itself, and is kept for a child that says `inherit`.
 pub data Style {
   stroke: Paint = :color(dark),
   fill: Paint = :color(dark),
@@ -18,8 +18,7 @@ pub data Style {
   importance: Int = 0,
   transform: Transform = transforms.identity,
   has_origin: Bool = false,
-  needs_origin: Bool = false,
-  effect: Text? = none,
+  effect: Effect? = none,
 }
 
 // `declared` is what the element's `style` attribute has.
@@ -28,17 +27,18 @@ type Properties { element: read Element, declared: Map<Text, Text> }
 // Returns none if the child is hidden in a way that nothing inside it can undo.
 pub fn Style.of_child(self, child: Element) -> Style? fails Fault {
   own = Properties { element: child, declared: declarations(child.attributes.get("style") else "") }
-  if own.keyword("display") == "none" or own.is_transparent("opacity") == true { return none }
+  if own.value("display")?.lower_ascii() == "none" { return none }
+  if own.is_transparent("opacity") == true { return none }
   transform = @transform.after(own.transform())
   if transform.is_flat { return none }
 
-  is_visible = match own.keyword("visibility") else "" {
+  is_visible = match own.value("visibility")?.lower_ascii() else "" {
     "visible" => true
     "hidden" | "collapse" => false
     else => @is_visible
   }
 
-  has_origin = own.has("transform-origin") or (@has_origin and own.inherits("transform-origin"))
+  has_origin = own.has("transform-origin", if_inherited: @has_origin)
   Style {
     stroke: own.paint("stroke") else @stroke,
     fill: own.paint("fill") else @fill,
@@ -48,8 +48,7 @@ pub fn Style.of_child(self, child: Element) -> Style? fails Fault {
     importance: own.importance() else @importance,
     transform,
     has_origin,
-    needs_origin: @needs_origin or (has_origin and own.has("transform")),
-    effect: own.effect() else @effect,
+    effect: effects.choose(own.effect(has_origin), @effect),
   }
 }
 
@@ -75,32 +74,36 @@ fn declarations(style: Str) -> Map<Text, Text> {
   plain
 }
 
+// What's written for a property in `style`, or else as an attribute. That may be `inherit`.
 fn Properties.written(self, name: Str) -> Text? {
   (try (@declared.get(name) else @element.attributes.get(name))).trim()
 }
 
-fn Properties.inherits(self, name: Str) -> Bool { @written(name)?.lower_ascii() == "inherit" }
-
-fn Properties.get(self, name: Str) -> Text? {
-  value = try @written(name)
-  if value.equals_no_case_ascii("inherit") { none } else { value }
+// The element's own value for a property. It has none if nothing is written, or `inherit` is.
+fn Properties.value(self, name: Str) -> Text? {
+  text = try @written(name)
+  if text.equals_no_case_ascii("inherit") { none } else { text }
 }
 
-fn Properties.keyword(self, name: Str) -> Text? { @get(name)?.lower_ascii() }
+// Whether a property that's off unless it's written, such as a `mask`, is on. For `inherit`, the
+// answer is `if_inherited`.
+fn Properties.has(self, name: Str, if_inherited: Bool = false) -> Bool {
+  text = @written(name) else return false
+  if text.equals_no_case_ascii("inherit") { return if_inherited }
+  not text.equals_no_case_ascii("none")
+}
 
-fn Properties.has(self, name: Str) -> Bool { (@keyword(name) else "none") != "none" }
-
-fn Properties.paint(self, name: Str) -> Paint? { Paint(name, try @get(name)) }
+fn Properties.paint(self, name: Str) -> Paint? { Paint(name, try @value(name)) }
 
 // Whether one of the three opacities is 0, or none if the element doesn't set it.
 fn Properties.is_transparent(self, name: Str) -> Bool? {
-  text = try @get(name)
+  text = try @value(name)
   opacity = text.trim_suffix("%").to_float() else fail Fault.malformed(name, text)
   opacity <= 0.0
 }
 
 fn Properties.transform(self) -> Transform {
-  text = @get("transform") else return transforms.identity
+  text = @value("transform") else return transforms.identity
   transforms.parse(text, is_css: @declared.has("transform"))
     else fail Fault.malformed("transform", text)
 }
@@ -110,4 +113,9 @@ fn Properties.importance(self) -> Int? {
   text.trim().to_int() else fail Fault.malformed("data-importance", text)
 }
 
-fn Properties.effect(self) -> Text? { ["clip-path", "mask"].first_where(name => @has(name)) }
+// If the element has several effects, the first of these is the one that's named.
+fn Properties.effect(self, has_origin: Bool) -> Effect? {
+  if has_origin and @has("transform") { return :origin }
+  if @has("clip-path") { return :clip_path }
+  if @has("mask") { :mask } else { none }
+}

@@ -47,13 +47,25 @@ test "a color whose opacity is 0 counts as none, unless a child overrides that" 
 
 expect style_of("data-importance='5'", "")?.importance == 5
 expect style_of("data-importance='5'", "data-importance='-1'")?.importance == -1
-expect style_of("mask='url(#a)'", "mask='none'")?.effect == "mask"
-expect style_of("clip-path='none'", "")?.effect is none
 
 expect style_of(
   "transform='scale(2)'",
   "transform='scale(9)' style='transform:translate(5px)'",
 )?.transform == transforms.parse("scale(2) translate(5)")
+
+test "an origin is the effect that counts, or else the innermost one" {
+  (origin, clip, mask) =
+    ("transform='scale(2)' transform-origin='0 0'", "clip-path='url(#a)'", "mask='url(#a)'")
+
+  expect style_of(mask, "mask='none'")?.effect == Effect.mask
+  expect style_of("clip-path='none'", "")?.effect is none
+  expect style_of(clip, mask)?.effect == Effect.mask
+  expect style_of(mask, clip)?.effect == Effect.clip_path
+  expect style_of("", "{mask} {clip}")?.effect == Effect.clip_path
+  for (group, own) in [(origin, clip), (mask, origin), ("", "{clip} {origin}")] {
+    expect style_of(group, own)?.effect == Effect.origin
+  }
+}
 
 test "a malformed property is refused" {
   (name, value) = each(
