@@ -69,6 +69,22 @@ test outcome {
   "<path d='M0 0L1'/>"                                    => `<path>: malformed path data at "L1"`
 }
 
+test "a clip-path is refused on what's visible, has a color and is in view" {
+  clip = "transform='scale(2)' clip-path='url(#a)'"
+  refused = "<line>: a clip-path on a shape or its group isn't supported"
+  (body, expected) = each(
+    ("<line x2='9' stroke='red' {clip}/>", refused),
+    ("<g {clip}><g transform='scale(3)'><line x2='9' stroke='red'/></g></g>", refused),
+    ("<line x2='-9' stroke='red' {clip}/>", ""),
+    ("<g {clip}/><line x2='9' stroke='red'/>", "- 0 #ff0000 1"),
+    ("<line x2='9' {clip}/>", ""),
+    ("<g {clip}><line x2='9' stroke='red' visibility='hidden'/></g>", ""),
+    ("<defs><line x2='9' stroke='red' {clip}/></defs>", ""),
+  )
+
+  expect outcome(body) == expected
+}
+
 test "a transform with a transform-origin is refused on what's visible and has a color" {
   both = each(
     "transform='scale(2)' transform-origin='center'",
@@ -77,28 +93,18 @@ test "a transform with a transform-origin is refused on what's visible and has a
     "style='transform:scale(2);transform-origin:50% 50%'",
   )
 
-  (body, is_refused) = each(
-    ("<line x2='9' stroke='red' HERE/>", true),
-    ("<g HERE><g transform='scale(3)'><line x2='9' stroke='red'/></g></g>", true),
-    ("<g HERE/><line x2='9' stroke='red'/>", false),
-    ("<line x2='9' HERE/>", false),
-    ("<line x2='-9' stroke='red' HERE/>", true),
-    ("<g HERE><line x2='9' stroke='red' visibility='hidden'/></g>", false),
-    ("<defs><line x2='9' stroke='red' HERE/></defs>", false),
+  refused = "<line>: a transform with a transform-origin on a shape or its group isn't supported"
+  (body, expected) = each(
+    ("<line x2='9' stroke='red' {both}/>", refused),
+    ("<g {both}><g transform='scale(3)'><line x2='9' stroke='red'/></g></g>", refused),
+    ("<line x2='-9' stroke='red' {both}/>", refused),
+    ("<g {both}/><line x2='9' stroke='red'/>", "- 0 #ff0000 1"),
+    ("<line x2='9' {both}/>", ""),
+    ("<g {both}><line x2='9' stroke='red' visibility='hidden'/></g>", ""),
+    ("<defs><line x2='9' stroke='red' {both}/></defs>", ""),
   )
 
-  // Unlike an origin, a clip-path can't bring a shape into view.
-  is_outside = body.contains("-9")
-  found = outcome(body.replace("HERE", both))
-  clipped = outcome(body.replace("HERE", "transform='scale(2)' clip-path='url(#a)'"))
-  expect clipped
-    == if is_outside {
-      ""
-    } else {
-      found.replace("transform with a transform-origin", "clip-path")
-    }
-
-  expect found.contains("transform-origin") == is_refused
+  expect outcome(body) == expected
 }
 
 fn pick(edit rng: random.Rng, choices: [Str]) -> Text { choices[rng.below(choices.size)] }
