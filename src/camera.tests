@@ -2,21 +2,18 @@ import random
 import vectors { vec2 }
 import ./areas { Circle, Rectangle }
 import ./field { Point }
-import ./fixtures { green, log_between, matched_mirrors, red }
-import ./planner { Planner }
+import ./fixtures { green, log_between, matched_mirrors, planner_for, red }
 import ./strokes { Piece }
 import ./svg/sketches { distance_to_line }
 import ./svg/transforms { Vector }
-import ./tuning
 
 // A picture of 64 pixels a side. It has a line along row 15, which is red on the left and green on
 // the right, and which ends in a forbidden area that fills the top right corner.
 fn picture(has_overlay: Bool) -> List<u8> {
   corner = Area.rectangle(Rectangle { from: Point(16_384, 0), to: Point(32_767, 32_767) })
-  projector = Projector { mirrors: matched_mirrors(2000, 70), forbidden: [corner], min_speed: 4 }
-  bench = Planner { projector, tuning: tuning.tune(projector.mirrors, 256), frame_size: 500 }
+  bench = planner_for(500, matched_mirrors(2000, 70), forbidden: [corner])
   line = Piece { colors: [red, green], points: [-30_000, 0, 30_000].map(x => Point(x, 16_896)) }
-  Camera(projector, bench.tuning.spacing, 64, has_overlay)
+  Camera(bench.projector, bench.tuning.spacing, 64, has_overlay)
     .photograph(bench.plan(fixtures.strokes_of([line])).frame)
 }
 

@@ -1,10 +1,15 @@
 // Values that the tests of several modules share.
 import math { tau }
 import random
+import ./areas { Area }
 import ./field { Point }
+import ./interlock { Projector, Speed }
 import ./mirrors { DampingPercent, Hertz, Mirror, Mirrors, Response }
+import ./nearness { Tolerance }
+import ./planner { FrameSize, Planner }
 import ./samples { Color, dark }
 import ./strokes { Piece, Stroke }
+import ./tuning
 
 pub const points_per_second = 30_000
 
@@ -14,6 +19,17 @@ pub fn mirror(hertz: Hertz, damping_percent: DampingPercent) -> Mirror {
 
 pub fn matched_mirrors(hertz: Hertz, damping_percent: DampingPercent) -> Mirrors {
   Mirrors { x: mirror(hertz, damping_percent), y: mirror(hertz, damping_percent) }
+}
+
+pub fn planner_for(
+  frame_size: FrameSize,
+  pair: Mirrors = matched_mirrors(2000, 65),
+  tolerance: Tolerance = 256,
+  min_speed: Speed = 4,
+  forbidden: [Area] = [],
+) -> Planner {
+  projector = Projector { mirrors: pair, forbidden, min_speed }
+  Planner { projector, tuning: tuning.tune(pair, tolerance), frame_size }
 }
 
 // A number that's as likely to be in any one octave of its range as in another.

@@ -23,6 +23,13 @@ pub fn play(pair: Mirrors, plan: [Sample]) -> List<Glow> {
   light
 }
 
+// The samples light all of each piece, and nothing else.
+pub fn expect_faithful(pair: Mirrors, plan: [Sample], pieces: [Piece], tolerance: Int) {
+  light = play(pair, plan)
+  expect stray_glow(light, pieces, tolerance) == none
+  expect unlit_place(light, pieces, tolerance) == none
+}
+
 fn Glow.distance_to(self, from: Point, to: Point) -> F64 {
   (across, up) = (F64(to.x - from.x), F64(to.y - from.y))
   (x, y) = (@x - F64(from.x), @y - F64(from.y))

@@ -1,67 +1,59 @@
 import random
-import ./areas { Circle }
+import ./areas { Area, Circle }
 import ./field { Point }
 import ./fixtures {
-  dashed_line, green, log_between, matched_mirrors, mirror, polyline, random_mirrors, red,
-  scattered_pieces, scattered_strokes, scribble, strokes_of,
+  dashed_line, green, log_between, matched_mirrors, mirror, planner_for, polyline, random_mirrors,
+  red, scattered_pieces, scattered_strokes, scribble, strokes_of,
 }
-import ./glows { play, stray_glow, unlit_place }
-import ./interlock { Speed }
+import ./glows { expect_faithful, play, stray_glow, unlit_place }
 import ./mirrors { Mirrors }
-import ./nearness { Tolerance }
 import ./samples { Color }
 
 type SmallFrame = Int where 1 <= it <= 1200
-
-fn planner(
-  frame_size: FrameSize,
-  pair: Mirrors = matched_mirrors(2000, 65),
-  tolerance: Tolerance = 256,
-  min_speed: Speed = 4,
-) -> Planner {
-  projector = Projector { mirrors: pair, forbidden: [], min_speed }
-  Planner { projector, tuning: tuning.tune(pair, tolerance), frame_size }
-}
 
 fn line(importance: Int) -> Stroke {
   piece = Piece { colors: [red], points: [Point(-20_000, 0), Point(20_000, 0)] }
   Stroke { importance, pieces: [piece] }
 }
 
-fn on_circle(radius: F64, degrees: Int) -> Point {
-  angle = F64(degrees).to_radians()
+fn on_circle(radius: F64, angle: F64) -> Point {
   (x, y) = (radius * angle.cos(), radius * angle.sin())
   Point(x.to_int_clamped(-32_768, 32_767), y.to_int_clamped(-32_768, 32_767))
 }
 
+// Points on a circle that are one degree apart.
+fn round_by_degrees(radius: F64, count: Size) -> List<Point> {
+  List.filled_by(count, degrees => on_circle(radius, F64(degrees).to_radians()))
+}
+
 test "the least important go first, and the later of two equals" {
   drawing = [line(0), line(Int.min_value()), line(0), line(Int.max_value())]
-  expect planner(1000).plan(drawing).kept == [3, 0, 2, 1]
-  expect planner(320).plan(drawing).kept == [3, 0]
-  expect planner(320).plan(drawing).dropped == [2, 1]
+  expect planner_for(1000).plan(drawing).kept == [3, 0, 2, 1]
+  expect planner_for(320).plan(drawing).kept == [3, 0]
+  expect planner_for(320).plan(drawing).dropped == [2, 1]
 }
 
 test "a frame that's one point short loses a whole stroke" {
   drawing = [line(2), line(1)]
-  needed = planner(1000).plan(drawing).needed
-  expect planner(needed).plan(drawing).dropped.is_empty()
-  expect planner(needed - 1).plan(drawing).frame.samples
-    == planner(needed - 1).plan([line(2)]).frame.samples
+  needed = planner_for(1000).plan(drawing).needed
+  expect planner_for(needed).plan(drawing).dropped.is_empty()
+  expect planner_for(needed - 1).plan(drawing).frame.samples
+    == planner_for(needed - 1).plan([line(2)]).frame.samples
 }
 
 const speck = Stroke { pieces: [polyline([Point(0, 0), Point(500, 0)])] }
 
 test "a stroke that can never fit takes the less important ones with it" {
-  expect planner(60).plan([speck]).kept == [0]
-  expect planner(60).plan([line(1), speck]).kept.is_empty()
+  expect planner_for(60).plan([speck]).kept == [0]
+  expect planner_for(60).plan([line(1), speck]).kept.is_empty()
 }
 
 test "an oversize stroke spares those that matter as much as it does, and no others" {
   drawing = [line(0), Stroke { ..speck, importance: -1 }, speck, line(-2), speck]
-  plan = planner(120).plan(drawing)
+  plan = planner_for(120).plan(drawing)
   expect plan.kept == [2, 4] and plan.dropped == [0, 1, 3]
-  expect plan.frame.samples == planner(120).plan([speck, speck]).frame.samples
-  expect planner(120).plan(drawing[1..]).kept == [1, 3, 0]
+  expect plan.frame.samples == planner_for(120).plan([speck, speck]).frame.samples
+  expect planner_for(120).plan(drawing[1..]).kept == [1, 3, 0]
 }
 
 // A stroke through some points, which are given in thousands of units.
@@ -74,7 +66,7 @@ fn sketch(points: [(Int, Int)], importance: Int = 0, closed: Bool = false) -> St
 fn dot(x: Int, y: Int, importance: Int = 0) -> Stroke { sketch([(x, y), (x, y)], importance) }
 
 test "an oversize stroke that fits in company is kept, unless the frame is crowded" {
-  (bench, lucky) = (planner(70), sketch([(-15, -11), (-16, -11)]))
+  (bench, lucky) = (planner_for(70), sketch([(-15, -11), (-16, -11)]))
   expect bench.plan([lucky]).dropped == [0]
   expect bench.plan([dot(-5, 7), lucky]).kept == [0, 1]
   expect bench.plan([dot(-5, 7), lucky, line(0)]).kept == [0]
@@ -118,7 +110,7 @@ test "a crowded frame is fitted as though it had no oversize strokes" (seed: u32
     drawing.insert(rng.below(drawing.size + 1), Stroke { importance: rng.between(-2, 2), pieces })
   }
 
-  _ = expect_plain_fit(planner(log_between(edit rng, 50, 600)), drawing)
+  _ = expect_plain_fit(planner_for(log_between(edit rng, 50, 600)), drawing)
 }
 
 test "an oversize stroke that comes after the fitting ends doesn't steer the bisection" {
@@ -134,8 +126,8 @@ test "an oversize stroke that comes after the fitting ends doesn't steer the bis
   ]
 
   // The first three fit only by a lucky order, since the first two don't.
-  expect planner(130).plan(drawing[..2]).kept == [0]
-  expect expect_plain_fit(planner(130), drawing).kept == [0, 1, 2]
+  expect planner_for(130).plan(drawing[..2]).kept == [0]
+  expect expect_plain_fit(planner_for(130), drawing).kept == [0, 1, 2]
 }
 
 test "a fit stands if it keeps nothing that an oversize stroke outranks" {
@@ -150,8 +142,8 @@ test "a fit stands if it keeps nothing that an oversize stroke outranks" {
   ]
 
   // Without the last two, the bisection would miss the lucky order.
-  expect planner(110).plan(drawing[..5]).kept == [0]
-  expect expect_plain_fit(planner(110), drawing).kept == [0, 1, 3]
+  expect planner_for(110).plan(drawing[..5]).kept == [0]
+  expect expect_plain_fit(planner_for(110), drawing).kept == [0, 1, 3]
 }
 
 test "an oversize stroke that takes a lesser one can also cost one that fitted by a lucky order" {
@@ -166,12 +158,12 @@ test "an oversize stroke that takes a lesser one can also cost one that fitted b
     sketch([(-32, -32), (32, -32), (32, 32), (-32, 32)], closed: true),
   ]
 
-  expect planner(287, pair).plan(drawing[..6]).dropped.is_empty()
-  expect expect_plain_fit(planner(287, pair), drawing).kept == [0, 1, 2, 3]
+  expect planner_for(287, pair).plan(drawing[..6]).dropped.is_empty()
+  expect expect_plain_fit(planner_for(287, pair), drawing).kept == [0, 1, 2, 3]
 }
 
 test "a dot can change the order of the other strokes, and so cost one" {
-  bench = planner(104, Mirrors { x: mirror(2000, 65), y: mirror(1900, 60) })
+  bench = planner_for(104, Mirrors { x: mirror(2000, 65), y: mirror(1900, 60) })
   drawing = [dot(-5, -30), sketch([(-2, 4), (0, 3)]), sketch([(9, -6), (11, -3)])]
   expect bench.plan(drawing[1..]).dropped.is_empty()
   expect bench.plan(drawing).dropped == [2]
@@ -180,7 +172,7 @@ test "a dot can change the order of the other strokes, and so cost one" {
 test "oversize strokes are found on both sides of the count that's tried at first" {
   dots = List.filled(first_try + each(-2, -1, 0, 1), dot(0, 0))
   lead = List.filled(each(0, 1), line(0))
-  plan = planner(60).plan(lead + dots + [line(0), speck, line(0)])
+  plan = planner_for(60).plan(lead + dots + [line(0), speck, line(0)])
   start = lead.size + dots.size
   expect plan.dropped[lead.size..] == [start, start + 2]
   expect plan.kept.size == dots.size + 1 and plan.kept.last() == start + 1
@@ -194,7 +186,7 @@ fn first_crowded_out(bench: Planner, drawing: [Stroke], plan: Plan) -> Int? {
 
 test "a large frame keeps as many as it does without oversize strokes, but for luck" (seed: u32) {
   var rng = random.new(seed)
-  bench = planner(log_between(edit rng, 300, 2000))
+  bench = planner_for(log_between(edit rng, 300, 2000))
   others = scattered_strokes(seed, rng.between(min_sifted, 100))
     .map(stroke => Stroke { pieces: stroke.pieces })
 
@@ -218,7 +210,7 @@ test "a large frame keeps as many as it does without oversize strokes, but for l
 }
 
 test "an empty drawing is a dark frame" {
-  expect planner(3).plan([]).frame.samples == [Sample { aim: field.center, color: dark }; 3]
+  expect planner_for(3).plan([]).frame.samples == [Sample { aim: field.center, color: dark }; 3]
 }
 
 test "just the kept strokes are lit, one after another" (seed: u32, frame_size: SmallFrame) {
@@ -228,21 +220,21 @@ test "just the kept strokes are lit, one after another" (seed: u32, frame_size: 
     stroke.pieces[0].colors = [Color { red: 255, green: 0, blue: u8(index) }]
   }
 
-  plan = planner(frame_size).plan(drawing)
+  plan = planner_for(frame_size).plan(drawing)
   var lit =
     plan.frame.samples.filter(sample => sample.is_lit()).map(sample => Int(sample.color.blue))
   lit.dedup()
   expect lit.sorted() == plan.kept.sorted()
 
-  if first_crowded_out(planner(frame_size), drawing, plan) is some(next) {
+  if first_crowded_out(planner_for(frame_size), drawing, plan) is some(next) {
     one_more = (plan.kept + [next]).map(index => drawing[index])
-    expect planner(2000).plan(one_more).needed > frame_size
+    expect planner_for(2000).plan(one_more).needed > frame_size
   }
 }
 
 test "a line through a forbidden circle is dark only near it" {
-  var guarded = planner(400)
-  guarded.projector.forbidden.push(:circle(Circle { center: field.center, radius: 5000 }))
+  disc = Area.circle(Circle { center: field.center, radius: 5000 })
+  guarded = planner_for(400, forbidden: [disc])
   var beam = parked, lit = List<Int>()
   for sample in guarded.plan([line(0)]).frame.samples {
     sweep = guarded.projector.mirrors.sweep(beam, sample.aim)
@@ -256,8 +248,8 @@ test "a line through a forbidden circle is dark only near it" {
 
 test "a frame can keep more strokes than are tried at first" {
   dots = List.filled(first_try + 100, Stroke { pieces: [polyline([field.center, field.center])] })
-  expect planner(10).plan(dots).dropped.is_empty()
-  expect planner(10).plan(dots + [line(0)]).dropped == [dots.size]
+  expect planner_for(10).plan(dots).dropped.is_empty()
+  expect planner_for(10).plan(dots + [line(0)]).dropped == [dots.size]
 }
 
 test "a loop that's shorter than the spacing is still lit" {
@@ -267,16 +259,15 @@ test "a loop that's shorter than the spacing is still lit" {
     points: each([Point(26_699, -4950), Point(26_665, -4763)], [field.center, Point(100, 0)]),
   }
 
-  expect planner(200).plan(strokes_of([ring])).frame.samples.count(sample => sample.is_lit()) >= 3
+  plan = planner_for(200).plan(strokes_of([ring]))
+  expect plan.frame.samples.count(sample => sample.is_lit()) >= 3
 }
 
-// The finished frame lights all of each kept stroke, and nothing else.
-fn expect_faithful(bench: Planner, drawing: [Stroke]) -> Plan {
+// Plans a frame, and expects it to light all of each kept stroke and nothing else.
+fn plan_faithfully(bench: Planner, drawing: [Stroke]) -> Plan {
   plan = bench.plan(drawing)
   kept = plan.kept.flat_map(index => drawing[index].pieces)
-  light = play(bench.projector.mirrors, plan.frame.samples)
-  expect stray_glow(light, kept, bench.tuning.tolerance) == none
-  expect unlit_place(light, kept, bench.tuning.tolerance) == none
+  expect_faithful(bench.projector.mirrors, plan.frame.samples, kept, bench.tuning.tolerance)
   plan
 }
 
@@ -287,7 +278,7 @@ fn has_room_to_fly(bench: Planner, piece: Piece) -> Bool {
 }
 
 test "a crowded frame draws its kept strokes whole" (seed: u32, frame_size: SmallFrame) {
-  _ = expect_faithful(planner(frame_size), scattered_strokes(seed, 20))
+  _ = plan_faithfully(planner_for(frame_size), scattered_strokes(seed, 20))
 }
 
 test "a stroke's pieces are all drawn or all dropped" (seed: u32, frame_size: SmallFrame) {
@@ -295,40 +286,35 @@ test "a stroke's pieces are all drawn or all dropped" (seed: u32, frame_size: Sm
     Stroke { importance: at % 2, pieces: scattered_pieces(Int(seed) + at, 1 + at % 4) }
   })
 
-  plan = expect_faithful(planner(frame_size), drawing)
-  if first_crowded_out(planner(frame_size), drawing, plan) is some(next) {
+  plan = plan_faithfully(planner_for(frame_size), drawing)
+  if first_crowded_out(planner_for(frame_size), drawing, plan) is some(next) {
     one_more = (plan.kept + [next]).map(index => drawing[index])
-    expect planner(3000).plan(one_more).needed > frame_size
+    expect planner_for(3000).plan(one_more).needed > frame_size
   }
 }
 
 test "a frame that's one point short loses every piece of a stroke" {
   rails = Stroke { pieces: [0, 2000].map(y => polyline([Point(0, y), Point(5000, y)])) }
-  whole = expect_faithful(planner(1000), [rails])
+  whole = plan_faithfully(planner_for(1000), [rails])
   expect whole.kept == [0] and whole.legs.size == 2
 
-  short = planner(whole.needed - 1).plan([rails])
+  short = planner_for(whole.needed - 1).plan([rails])
   expect short.dropped == [0] and not short.frame.samples.any(sample => sample.is_lit())
 }
 
 test "a stroke of thousands of edges is drawn whole, or not at all" {
-  var spiral = polyline(List.filled_by(5000, at => {
-    (radius, angle) = (F64(2000 + 6 * at), F64(at) / 200.0)
-    (x, y) = (radius * angle.cos(), radius * angle.sin())
-    Point(x.to_int_clamped(-32_768, 32_767), y.to_int_clamped(-32_768, 32_767))
-  }))
-
+  var spiral = polyline(List.filled_by(5000, at => on_circle(F64(2000 + 6 * at), F64(at) / 200.0)))
   spiral.closed = each(false, true)
   if each(false, true) { spiral.points.reverse() }
-  plan = expect_faithful(planner(5000), strokes_of([spiral]))
+  plan = plan_faithfully(planner_for(5000), strokes_of([spiral]))
   expect plan.kept == [0]
-  expect not planner(plan.needed - 1)
+  expect not planner_for(plan.needed - 1)
     .plan(strokes_of([spiral])).frame.samples
     .any(sample => sample.is_lit())
 }
 
 test "a shallow line stays within the finest tolerance" {
-  bench = planner(2000, matched_mirrors(400, 100), 16)
+  bench = planner_for(2000, matched_mirrors(400, 100), 16)
   drawing = [polyline([field.center, Point(10_000, 590)])]
   light = play(bench.projector.mirrors, bench.plan(strokes_of(drawing)).frame.samples)
   expect not light.is_empty()
@@ -339,7 +325,8 @@ test "no light strays and no gap goes unreported, at any tolerance and on any mi
   var rng = random.new(seed)
   (pair, tolerance) = (random_mirrors(edit rng), log_between(edit rng, 16, 32_767))
   drawing = [scribble(edit rng, tolerance), scribble(edit rng, tolerance)]
-  plan = planner(65_535, pair, tolerance, log_between(edit rng, 1, 64)).plan(strokes_of(drawing))
+  plan =
+    planner_for(65_535, pair, tolerance, log_between(edit rng, 1, 64)).plan(strokes_of(drawing))
   kept = plan.kept.map(index => drawing[index])
   light = play(pair, plan.frame.samples)
   expect stray_glow(light, kept, tolerance) == none
@@ -353,7 +340,7 @@ test "dashes that are in step with the spacing are lit all along the line" {
   pair = matched_mirrors(2000, 100)
   (dash, other) = each((191, dark), (191, green), (300, green), (20, dark))
   points = List.filled_by(200, at => Point(at / 2 * 381 + at % 2 * dash - 20_000, 0))
-  plan = planner(2000, pair).plan(strokes_of([Piece { colors: [red, other], points }]))
+  plan = planner_for(2000, pair).plan(strokes_of([Piece { colors: [red, other], points }]))
 
   // A pause ends the light 64 units early, so only a flight can reach a last dash of 20.
   expect plan.legs.map(leg => leg.outcome) == [if dash == 20 { :flown } else { :paused }]
@@ -368,12 +355,12 @@ test "dashes that are in step with the spacing are lit all along the line" {
 
 fn expect_pattern_is_lit(seed: u32) {
   var rng = random.new(seed)
-  var bench = planner(65_535, random_mirrors(edit rng), log_between(edit rng, 16, 100))
+  var bench = planner_for(65_535, random_mirrors(edit rng), log_between(edit rng, 16, 100))
   if bench.tuning.spacing < 4 { return }
   bench.projector.min_speed = log_between(edit rng, 1, bench.tuning.spacing / 4)
   stroke = dashed_line(edit rng, bench.tuning.spacing)
   if has_room_to_fly(bench, stroke) {
-    plan = expect_faithful(bench, strokes_of([stroke]))
+    plan = plan_faithfully(bench, strokes_of([stroke]))
     expect plan.kept == [0] and plan.legs[0].outcome is not :broken
   }
 }
@@ -385,7 +372,7 @@ test "mirrors that are too unlike to keep to a line go dark where they leave it"
   // Even at one unit a point, one is 127 units behind the other.
   pair = Mirrors { x: mirror(150, 200), y: mirror(2000, 20) }
   drawing = [polyline([field.center, Point(1000, 3000)])]
-  light = play(pair, planner(9000, pair, 16, 1).plan(strokes_of(drawing)).frame.samples)
+  light = play(pair, planner_for(9000, pair, 16, 1).plan(strokes_of(drawing)).frame.samples)
   expect not light.is_empty()
   expect stray_glow(light, drawing, 16) == none
 }
@@ -399,21 +386,21 @@ test "the light reaches the ends and the corners, though the mirrors creep into 
     [field.center, Point(2000, 0), Point(2000, 2000), Point(2000, 500), Point(0, 1500)],
   )
 
-  bench = planner(20_000, matched_mirrors(hertz, percent), tolerance)
+  bench = planner_for(20_000, matched_mirrors(hertz, percent), tolerance)
   plan =
-    expect_faithful(bench, strokes_of([Piece { ..polyline(points), closed: each(false, true) }]))
+    plan_faithfully(bench, strokes_of([Piece { ..polyline(points), closed: each(false, true) }]))
   expect plan.legs.map(leg => leg.outcome) == [:flown]
 }
 
 test "a stroke is lit whole if the spacing and the border leave room" (seed: u32) {
   var rng = random.new(seed)
   (pair, tolerance) = (random_mirrors(edit rng), log_between(edit rng, 16, 2000))
-  var bench = planner(65_535, pair, tolerance)
+  var bench = planner_for(65_535, pair, tolerance)
   min_speed = log_between(edit rng, 1, max(bench.tuning.spacing / 4, 1))
   bench.projector.min_speed = min_speed
   stroke = scribble(edit rng, tolerance)
   if bench.tuning.spacing >= 4 and has_room_to_fly(bench, stroke) {
-    plan = expect_faithful(bench, strokes_of([stroke]))
+    plan = plan_faithfully(bench, strokes_of([stroke]))
     expect plan.legs.all(leg => leg.outcome is not :broken)
 
     // Tries that were given up take no room.
@@ -424,7 +411,7 @@ test "a stroke is lit whole if the spacing and the border leave room" (seed: u32
 
 test "a frame with no room to fly a stroke drops it, and doesn't draw it with gaps" {
   zigzag = polyline(List.filled_by(8, at => Point(1000 * at, 1000 * (at % 2))))
-  var bench = planner(9000, matched_mirrors(400, 150), 64)
+  var bench = planner_for(9000, matched_mirrors(400, 150), 64)
   plan = bench.plan(strokes_of([zigzag]))
   expect plan.kept == [0]
   bench.frame_size = plan.needed - each(1, 300, 500)
@@ -433,39 +420,40 @@ test "a frame with no room to fly a stroke drops it, and doesn't draw it with ga
 
 test "a stroke whose flight fits is kept, though its pauses wouldn't fit" {
   ripple = polyline(List.filled_by(500, at => Point(10 * at, 8 * (at % 2))))
-  plan = expect_faithful(planner(1000, matched_mirrors(150, 100)), strokes_of([ripple]))
+  plan = plan_faithfully(planner_for(1000, matched_mirrors(150, 100)), strokes_of([ripple]))
   expect plan.legs.map(leg => leg.outcome) == [:flown]
 }
 
 test "the largest frame doesn't leave gaps in one stroke to make room for a lesser one" {
   // The coil comes first in the tour, and takes most of the frame.
-  coil = polyline(List.filled_by(5820, degrees => on_circle(10_000.0, degrees)))
+  coil = polyline(round_by_degrees(10_000.0, 5820))
   points = List.filled_by(30, at => Point(1000 * at - 15_000, 20_000 + 1000 * (at % 2)))
   zigzag = Stroke { importance: 1, pieces: [polyline(points)] }
-  plan = planner(65_535, matched_mirrors(400, 150), 64).plan([zigzag, Stroke { pieces: [coil] }])
+  plan =
+    planner_for(65_535, matched_mirrors(400, 150), 64).plan([zigzag, Stroke { pieces: [coil] }])
   expect plan.legs.map(leg => leg.outcome) == [:flown]
 }
 
 test "a stroke that ends on the border can't be flown, so it's lit as far as it can be" {
   pair = matched_mirrors(400, 150)
-  plan = planner(2000, pair, 64).plan(strokes_of([polyline([field.center, Point(32_767, 0)])]))
+  plan = planner_for(2000, pair, 64).plan(strokes_of([polyline([field.center, Point(32_767, 0)])]))
   expect plan.legs.map(leg => leg.outcome) == [:broken]
   expect play(pair, plan.frame.samples).any(glow => glow.x > 32_600.0)
 }
 
 test "a finely divided circle is lit whole on sluggish mirrors" {
   radius = each(100.0, 400.0, 3000.0)
-  points = List.filled_by(360, degrees => on_circle(radius, degrees))
+  points = round_by_degrees(radius, 360)
   circle = Piece { colors: [red], closed: true, points }
-  expect expect_faithful(planner(4000, matched_mirrors(400, 150), 64), strokes_of([circle])).kept
-    == [0]
+  bench = planner_for(4000, matched_mirrors(400, 150), 64)
+  expect plan_faithfully(bench, strokes_of([circle])).kept == [0]
 }
 
 test "a stroke with gaps is still traced from end to end" {
   // It's on the border, so it can't be flown.
   zigzag = polyline(List.filled_by(150, at => Point(32_767 - 1000 * (at % 2), 200 * at)))
   pair = matched_mirrors(400, 150)
-  plan = planner(30_000, pair, 64).plan(strokes_of([zigzag]))
+  plan = planner_for(30_000, pair, 64).plan(strokes_of([zigzag]))
   expect plan.legs.map(leg => leg.outcome) == [:broken]
 
   // These mirrors creep for the last 130 units or so before a pause.
@@ -474,8 +462,8 @@ test "a stroke with gaps is still traced from end to end" {
 
 test "a flight keeps out of a forbidden area, and lights all of the rest" {
   pair = matched_mirrors(400, 150)
-  var guarded = planner(3000, pair, 64)
-  guarded.projector.forbidden.push(:circle(Circle { center: field.center, radius: 1000 }))
+  disc = Area.circle(Circle { center: field.center, radius: 1000 })
+  guarded = planner_for(3000, pair, 64, forbidden: [disc])
   plan = guarded.plan(strokes_of([polyline([Point(5000, 0), field.center, Point(0, 5000)])]))
   expect plan.legs.map(leg => leg.outcome) == [:flown]
 

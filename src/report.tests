@@ -1,8 +1,5 @@
 import ./field { Coordinate, Point }
-import ./fixtures { matched_mirrors, polyline }
-import ./interlock { Projector }
-import ./planner { Planner }
-import ./tuning
+import ./fixtures { matched_mirrors, planner_for, polyline }
 
 fn dashes(ends: [Coordinate]) -> Stroke {
   Stroke { pieces: ends.map(x => polyline([Point(x / 8 * 7, 0), Point(x, 0)])) }
@@ -10,9 +7,7 @@ fn dashes(ends: [Coordinate]) -> Stroke {
 
 test "a stroke is named once if any of its pieces have gaps" {
   // These mirrors have to fly, and there's no room for that on the border.
-  pair = matched_mirrors(400, 150)
-  projector = Projector { mirrors: pair, forbidden: [], min_speed: 4 }
-  bench = Planner { projector, tuning: tuning.tune(pair, 64), frame_size: 20_000 }
+  bench = planner_for(20_000, matched_mirrors(400, 150), 64)
   drawing = [
     dashes([9000, 12_000]),
     dashes([32_767, -32_768]),

@@ -2,7 +2,7 @@ import random
 import ./fixtures {
   green, log_between, matched_mirrors, mirror, polyline, random_mirrors, red, scribble,
 }
-import ./glows { play, stray_glow, unlit_place }
+import ./glows { expect_faithful, play }
 import ./strokes { Piece }
 import ./tuning { tune }
 
@@ -106,17 +106,12 @@ test "a stroke with no length takes no points" {
   expect traced(usual_mirrors(), [polyline([Point(5, 5), Point(5, 5)])]).is_empty()
 }
 
-fn expect_faithful(pair: Mirrors, stroke: Piece) {
-  light = play(pair, traced(pair, [stroke]))
-  expect stray_glow(light, [stroke], tolerance) == none
-  expect unlit_place(light, [stroke], tolerance) == none
-}
-
 test "the lit beam follows any outline, on any mirrors" (seed: u32, are_matched: Bool) {
   var rng = random.new(seed)
   x = mirror(rng.between(150, 7500), rng.between(10, 200))
   y = if are_matched { x } else { mirror(rng.between(150, 7500), rng.between(10, 200)) }
-  expect_faithful(Mirrors { x, y }, scribble(edit rng))
+  (pair, piece) = (Mirrors { x, y }, scribble(edit rng))
+  expect_faithful(pair, traced(pair, [piece]), [piece], tolerance)
 }
 
 test "a zigzag that's in time with the mirrors' ringing stays within the tolerance" {
@@ -130,5 +125,6 @@ test "a zigzag that's in time with the mirrors' ringing stays within the toleran
     (286, 92),
     (169, 602),
   ]
-  expect_faithful(matched_mirrors(3376, 14), polyline(zigzag.map(((x, y)) => Point(x, y))))
+  (pair, piece) = (matched_mirrors(3376, 14), polyline(zigzag.map(((x, y)) => Point(x, y))))
+  expect_faithful(pair, traced(pair, [piece]), [piece], tolerance)
 }
