@@ -50,6 +50,24 @@ class Mirror:
             self.position, self.velocity = min(max(self.position, -32768), 32767), 0.0
 
 
+class Projector:
+    """A show's two mirrors, which carry their motion from each frame into the next."""
+
+    def __init__(self, show):
+        self.across, self.up = (Mirror(show["mirrors"][axis], show["points_per_second"]) for axis in "xy")
+
+    def play(self, frame):
+        """Yields the color, the spot and how far the beam moved, for each tick that's lit."""
+        across, up = self.across, self.up
+        for x, y, color in frame:
+            for _ in range(TICKS):
+                across.tick(x)
+                up.tick(y)
+                if color is not None:
+                    spot = complex(across.position, up.position)
+                    yield color, spot, math.hypot(across.velocity, up.velocity)
+
+
 def edges(points, closed):
     corners = [complex(*point) for point in points]
     return list(zip(corners, corners[1:] + (corners[:1] if closed else [])))
@@ -77,7 +95,7 @@ def check_stream(show, least_lit_length=300_000):
     frames = read_frames(pathlib.Path("show.ild").read_bytes())
     assert [len(frame) for frame in frames] == [show["points_per_frame"]] * len(show["frames"])
 
-    across, up = (Mirror(show["mirrors"][axis], show["points_per_second"]) for axis in "xy")
+    projector = Projector(show)
     light = [[] for _ in frames]
     for index in [5, 0, 0, 3, 1, 4, 2]:
         outlines = {}
@@ -86,19 +104,12 @@ def check_stream(show, least_lit_length=300_000):
                 outlines.setdefault(stroke["colors"][at % len(stroke["colors"])], []).append(edge)
 
         lit_length = 0
-        for x, y, color in frames[index]:
-            for _ in range(TICKS):
-                across.tick(x)
-                up.tick(y)
-                if color is None:
-                    continue
-                spot = complex(across.position, up.position)
-                move = math.hypot(across.velocity, up.velocity)
-                assert not any(is_inside(spot, area) for area in show["forbidden"]), (index, spot)
-                assert move * TICKS >= show["min_speed"], (index, spot)
-                assert any(distance(spot, *edge) <= show["tolerance"] for edge in outlines[color]), spot
-                lit_length += move
-                light[index].append(spot)
+        for color, spot, move in projector.play(frames[index]):
+            assert not any(is_inside(spot, area) for area in show["forbidden"]), (index, spot)
+            assert move * TICKS >= show["min_speed"], (index, spot)
+            assert any(distance(spot, *edge) <= show["tolerance"] for edge in outlines[color]), spot
+            lit_length += move
+            light[index].append(spot)
         assert lit_length > least_lit_length, "most of the drawing should be lit"
     return report, light
 
@@ -185,15 +196,9 @@ def check_artwork():
     assert "6 of 6 strokes" in report and "gaps" not in report, report
     [frame] = read_frames(pathlib.Path("balloon.ild").read_bytes())
 
-    show = json.loads(hall.read_text())
-    across, up = (Mirror(show["mirrors"][axis], show["points_per_second"]) for axis in "xy")
     light = {}
-    for x, y, color in frame * 2:
-        for _ in range(TICKS):
-            across.tick(x)
-            up.tick(y)
-            if color is not None:
-                light.setdefault(color, []).append(complex(across.position, up.position))
+    for color, spot, _ in Projector(json.loads(hall.read_text())).play(frame * 2):
+        light.setdefault(color, []).append(spot)
 
     outlines = balloon_outlines()
     assert light.keys() == outlines.keys()
