@@ -1,4 +1,4 @@
-// Compares the light of some samples with a drawing. It works in floating point from the pieces'
+// Compares the light of some samples with some pieces. It works in floating point from the pieces'
 // own points, so it shares no geometry with the code that it judges.
 import ./field { Point }
 import ./mirrors { Mirrors, parked }

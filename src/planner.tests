@@ -302,7 +302,7 @@ test "a frame that's one point short loses every piece of a stroke" {
   expect short.dropped == [0] and not short.frame.samples.any(sample => sample.is_lit())
 }
 
-test "a stroke of thousands of edges is drawn whole, or not at all" {
+test "a piece of thousands of edges is drawn whole, or not at all" {
   var spiral = polyline(List.filled_by(5000, at => on_circle(F64(2000 + 6 * at), F64(at) / 200.0)))
   spiral.closed = each(false, true)
   if each(false, true) { spiral.points.reverse() }
@@ -315,19 +315,18 @@ test "a stroke of thousands of edges is drawn whole, or not at all" {
 
 test "a shallow line stays within the finest tolerance" {
   bench = planner_for(2000, matched_mirrors(400, 100), 16)
-  drawing = [polyline([field.center, Point(10_000, 590)])]
-  light = play(bench.projector.mirrors, bench.plan(strokes_of(drawing)).frame.samples)
+  pieces = [polyline([field.center, Point(10_000, 590)])]
+  light = play(bench.projector.mirrors, bench.plan(strokes_of(pieces)).frame.samples)
   expect not light.is_empty()
-  expect stray_glow(light, drawing, 16) == none
+  expect stray_glow(light, pieces, 16) == none
 }
 
 test "no light strays and no gap goes unreported, at any tolerance and on any mirrors" (seed: u32) {
   var rng = random.new(seed)
   (pair, tolerance) = (random_mirrors(edit rng), log_between(edit rng, 16, 32_767))
-  drawing = [scribble(edit rng, tolerance), scribble(edit rng, tolerance)]
-  plan =
-    planner_for(65_535, pair, tolerance, log_between(edit rng, 1, 64)).plan(strokes_of(drawing))
-  kept = plan.kept.map(index => drawing[index])
+  pieces = [scribble(edit rng, tolerance), scribble(edit rng, tolerance)]
+  plan = planner_for(65_535, pair, tolerance, log_between(edit rng, 1, 64)).plan(strokes_of(pieces))
+  kept = plan.kept.map(index => pieces[index])
   light = play(pair, plan.frame.samples)
   expect stray_glow(light, kept, tolerance) == none
   for at, leg in plan.legs {
@@ -358,9 +357,9 @@ fn expect_pattern_is_lit(seed: u32) {
   var bench = planner_for(65_535, random_mirrors(edit rng), log_between(edit rng, 16, 100))
   if bench.tuning.spacing < 4 { return }
   bench.projector.min_speed = log_between(edit rng, 1, bench.tuning.spacing / 4)
-  stroke = dashed_line(edit rng, bench.tuning.spacing)
-  if has_room_to_fly(bench, stroke) {
-    plan = plan_faithfully(bench, strokes_of([stroke]))
+  piece = dashed_line(edit rng, bench.tuning.spacing)
+  if has_room_to_fly(bench, piece) {
+    plan = plan_faithfully(bench, strokes_of([piece]))
     expect plan.kept == [0] and plan.legs[0].outcome is not :broken
   }
 }
@@ -371,10 +370,10 @@ test "a pattern whose flights take 21,891 points is lit" { expect_pattern_is_lit
 test "mirrors that are too unlike to keep to a line go dark where they leave it" {
   // Even at one unit a point, one is 127 units behind the other.
   pair = Mirrors { x: mirror(150, 200), y: mirror(2000, 20) }
-  drawing = [polyline([field.center, Point(1000, 3000)])]
-  light = play(pair, planner_for(9000, pair, 16, 1).plan(strokes_of(drawing)).frame.samples)
+  pieces = [polyline([field.center, Point(1000, 3000)])]
+  light = play(pair, planner_for(9000, pair, 16, 1).plan(strokes_of(pieces)).frame.samples)
   expect not light.is_empty()
-  expect stray_glow(light, drawing, 16) == none
+  expect stray_glow(light, pieces, 16) == none
 }
 
 test "the light reaches the ends and the corners, though the mirrors creep into a pause" {
@@ -392,24 +391,24 @@ test "the light reaches the ends and the corners, though the mirrors creep into 
   expect plan.legs.map(leg => leg.outcome) == [:flown]
 }
 
-test "a stroke is lit whole if the spacing and the border leave room" (seed: u32) {
+test "a piece is lit whole if the spacing and the border leave room" (seed: u32) {
   var rng = random.new(seed)
   (pair, tolerance) = (random_mirrors(edit rng), log_between(edit rng, 16, 2000))
   var bench = planner_for(65_535, pair, tolerance)
   min_speed = log_between(edit rng, 1, max(bench.tuning.spacing / 4, 1))
   bench.projector.min_speed = min_speed
-  stroke = scribble(edit rng, tolerance)
-  if bench.tuning.spacing >= 4 and has_room_to_fly(bench, stroke) {
-    plan = plan_faithfully(bench, strokes_of([stroke]))
+  piece = scribble(edit rng, tolerance)
+  if bench.tuning.spacing >= 4 and has_room_to_fly(bench, piece) {
+    plan = plan_faithfully(bench, strokes_of([piece]))
     expect plan.legs.all(leg => leg.outcome is not :broken)
 
     // Tries that were given up take no room.
     bench.frame_size = max(plan.needed, 1)
-    expect bench.plan(strokes_of([stroke])).legs == plan.legs
+    expect bench.plan(strokes_of([piece])).legs == plan.legs
   }
 }
 
-test "a frame with no room to fly a stroke drops it, and doesn't draw it with gaps" {
+test "a frame with no room to fly a piece drops its stroke, and doesn't draw it with gaps" {
   zigzag = polyline(List.filled_by(8, at => Point(1000 * at, 1000 * (at % 2))))
   var bench = planner_for(9000, matched_mirrors(400, 150), 64)
   plan = bench.plan(strokes_of([zigzag]))
@@ -418,7 +417,7 @@ test "a frame with no room to fly a stroke drops it, and doesn't draw it with ga
   expect bench.plan(strokes_of([zigzag])).dropped == [0]
 }
 
-test "a stroke whose flight fits is kept, though its pauses wouldn't fit" {
+test "a stroke is kept if its piece's flight fits, though its pauses wouldn't" {
   ripple = polyline(List.filled_by(500, at => Point(10 * at, 8 * (at % 2))))
   plan = plan_faithfully(planner_for(1000, matched_mirrors(150, 100)), strokes_of([ripple]))
   expect plan.legs.map(leg => leg.outcome) == [:flown]
@@ -434,7 +433,7 @@ test "the largest frame doesn't leave gaps in one stroke to make room for a less
   expect plan.legs.map(leg => leg.outcome) == [:flown]
 }
 
-test "a stroke that ends on the border can't be flown, so it's lit as far as it can be" {
+test "a piece that ends on the border can't be flown, so it's lit as far as it can be" {
   pair = matched_mirrors(400, 150)
   plan = planner_for(2000, pair, 64).plan(strokes_of([polyline([field.center, Point(32_767, 0)])]))
   expect plan.legs.map(leg => leg.outcome) == [:broken]
@@ -449,7 +448,7 @@ test "a finely divided circle is lit whole on sluggish mirrors" {
   expect plan_faithfully(bench, strokes_of([circle])).kept == [0]
 }
 
-test "a stroke with gaps is still traced from end to end" {
+test "a piece with gaps is still traced from end to end" {
   // It's on the border, so it can't be flown.
   zigzag = polyline(List.filled_by(150, at => Point(32_767 - 1000 * (at % 2), 200 * at)))
   pair = matched_mirrors(400, 150)

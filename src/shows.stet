@@ -6,7 +6,7 @@ import ./interlock { Projector, Speed }
 import ./mirrors { Hertz, Mirror, Mirrors, Response }
 import ./nearness { Tolerance }
 import ./planner { FrameSize, Plan, Planner }
-import ./strokes { Colors, Outline, Piece, Stroke }
+import ./strokes { Colors, Piece, Points, Stroke }
 import ./tuning
 
 const frames_per_batch = 64
@@ -25,7 +25,7 @@ data WrittenStroke {
   importance: Int = 0,
   colors: Colors,
   closed: Bool = false,
-  points: Outline,
+  points: Points,
 }
 
 data WrittenFrame { strokes: List<WrittenStroke> }

@@ -1,8 +1,8 @@
-// The artist's outlines, and the straight edges that they're made of.
+// The artist's strokes, their pieces, and the straight edges that those are made of.
 import ./field { Coordinate, Point, Spot, fine_per_unit, max_fine, min_fine }
 import ./samples { Color }
 
-pub type Outline = List<Point> where it.size >= 2, "must have 2 points or more"
+pub type Points = List<Point> where it.size >= 2, "must have 2 points or more"
 pub type Colors = List<Color> where it.size >= 1, "must have a color"
 
 // What a frame keeps or drops whole, and the report names.
@@ -10,7 +10,7 @@ pub data Stroke { name: Text? = none, importance: Int = 0, pieces: List<Piece> }
 
 // One unbroken part of a stroke. The edges take the colors in turn, and start again when those run
 // out.
-pub data Piece { colors: Colors, closed: Bool = false, points: Outline }
+pub data Piece { colors: Colors, closed: Bool = false, points: Points }
 
 // `length` is in fine units.
 pub data Edge { from: Point, to: Point, color: Color, length: Int }

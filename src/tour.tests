@@ -31,19 +31,19 @@ test "a loop is entered at its nearest point" {
 }
 
 test "swaps mend a greedy order that doubles back" {
-  drawing = [dash(10, 11), dash(-15, -16), dash(50, 51), dash(-100, -101)]
-  expect total_travel(greedy_order(drawing)) == 354
-  expect total_travel(order(drawing)) == 300
+  pieces = [dash(10, 11), dash(-15, -16), dash(50, 51), dash(-100, -101)]
+  expect total_travel(greedy_order(pieces)) == 354
+  expect total_travel(order(pieces)) == 300
 }
 
-test "each stroke is visited once, by one of its entries" (seed: u32, count: u8) {
-  drawing = scattered_pieces(seed, count)
-  visits = order(drawing)
+test "each piece is visited once, by one of its entries" (seed: u32, count: u8) {
+  pieces = scattered_pieces(seed, count)
+  visits = order(pieces)
   expect visits.map(visit => visit.piece).sorted() == List.filled_by(count, piece => piece)
-  expect total_travel(visits) <= total_travel(greedy_order(drawing))
+  expect total_travel(visits) <= total_travel(greedy_order(pieces))
   for visit in visits {
-    expect drawing[visit.piece].entries().has(visit.entry)
-    expect visit == Visit(drawing, visit.piece, visit.entry)
+    expect pieces[visit.piece].entries().has(visit.entry)
+    expect visit == Visit(pieces, visit.piece, visit.entry)
   }
 }
 

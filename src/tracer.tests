@@ -10,9 +10,9 @@ const tolerance = 256
 
 fn usual_mirrors() -> Mirrors { matched_mirrors(1500, 70) }
 
-fn traced(pair: Mirrors, drawn: [Piece], capacity: Size = 1_000_000) -> List<Sample> {
+fn traced(pair: Mirrors, pieces: [Piece], capacity: Size = 1_000_000) -> List<Sample> {
   var tracer = Tracer(pair, tune(pair, tolerance), 4, capacity)
-  for stroke in drawn { _ = tracer.trace(stroke.edges_from(0)) }
+  for piece in pieces { _ = tracer.trace(piece.edges_from(0)) }
   tracer.finish()
 }
 
@@ -61,7 +61,7 @@ test "a color changes where it was drawn, long after the aim has passed" {
   }
 }
 
-test "nothing is lit between two strokes" {
+test "nothing is lit between two pieces" {
   lines = [-9000, 9000].map(y => polyline([Point(-9000, y), Point(9000, y)]))
   light = play(usual_mirrors(), traced(usual_mirrors(), lines))
   expect light.all(glow => (glow.y.abs() - 9000.0).abs() <= 64.0)
@@ -69,44 +69,44 @@ test "nothing is lit between two strokes" {
 }
 
 test "a plan may fill its frame, but no more" {
-  drawn = [polyline([Point(100, 100), Point(9000, 0)])]
-  plan = traced(usual_mirrors(), drawn)
-  expect traced(usual_mirrors(), drawn, plan.size) == plan
-  expect traced(usual_mirrors(), drawn, plan.size - 1) fails FrameFull {}
+  pieces = [polyline([Point(100, 100), Point(9000, 0)])]
+  plan = traced(usual_mirrors(), pieces)
+  expect traced(usual_mirrors(), pieces, plan.size) == plan
+  expect traced(usual_mirrors(), pieces, plan.size - 1) fails FrameFull {}
 }
 
-// The samples that a stroke adds to a frame whose first `used` are spent, or none if it doesn't
+// The samples that a piece adds to a frame whose first `used` are spent, or none if it doesn't
 // fit.
-fn added_to_frame(fresh: Tracer, stroke: Piece, used: Size, room: Size) -> List<Sample>? {
+fn added_to_frame(fresh: Tracer, piece: Piece, used: Size, room: Size) -> List<Sample>? {
   samples = List.filled(used, Sample { aim: field.center, color: dark })
   var tracer = Tracer { ..fresh, capacity: used + room, samples }
-  _ = tracer.trace(stroke.edges_from(0)) catch FrameFull(_) { return none }
+  _ = tracer.trace(piece.edges_from(0)) catch FrameFull(_) { return none }
   all = tracer.finish() catch FrameFull(_) { return none }
   copy all[used..]
 }
 
-test "the room in a frame decides whether a stroke fits, and nothing else" (seed: u32) {
+test "the room in a frame decides whether a piece fits, and nothing else" (seed: u32) {
   var rng = random.new(seed)
   (pair, margin) = (random_mirrors(edit rng), log_between(edit rng, 16, 1000))
   fresh = Tracer(pair, tune(pair, margin), log_between(edit rng, 1, 32), max_capacity)
 
   // A flight cuts through a fine ripple, so it may take fewer points than pauses do.
   ripple = polyline(List.filled_by(1000, at => Point(at * margin / 100, at % 2 * margin / 100)))
-  stroke = if rng.chance(0.5) { ripple } else { scribble(edit rng, margin) }
-  whole = added_to_frame(fresh, stroke, 0, max_capacity) else return
+  piece = if rng.chance(0.5) { ripple } else { scribble(edit rng, margin) }
+  whole = added_to_frame(fresh, piece, 0, max_capacity) else return
   for room in [whole.size, rng.between(0, min(2 * whole.size, max_capacity))] {
     for used in [0, max_capacity - room] {
-      added = added_to_frame(fresh, stroke, used, room)
+      added = added_to_frame(fresh, piece, used, room)
       expect added == if room >= whole.size { whole } else { none }
     }
   }
 }
 
-test "a stroke with no length takes no points" {
+test "a piece with no length takes no points" {
   expect traced(usual_mirrors(), [polyline([Point(5, 5), Point(5, 5)])]).is_empty()
 }
 
-test "the lit beam follows any outline, on any mirrors" (seed: u32, are_matched: Bool) {
+test "the lit beam follows any piece, on any mirrors" (seed: u32, are_matched: Bool) {
   var rng = random.new(seed)
   x = mirror(rng.between(150, 7500), rng.between(10, 200))
   y = if are_matched { x } else { mirror(rng.between(150, 7500), rng.between(10, 200)) }
