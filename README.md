@@ -1,37 +1,83 @@
 # Laser Show Mirror Bench
 
-A simulated laser projector. Give it colored outlines, the response of its two mirrors and the areas
-that must stay dark. It orders the strokes, spaces their points, pauses at corners and delays each
-color change until the beam gets there. It writes point streams with a fixed number of points in
-each frame, and previews of what they'd draw.
+This command turns drawings into the points that a laser projector plays. A projector steers its beam
+with two small mirrors, which lag behind and overshoot, so it can't simply be sent an artist's lines.
+
+You give the command colored strokes or SVG files, the response of the two mirrors, and the areas that
+must stay dark. It simulates the mirrors to order the strokes, space their points, pause at corners and
+delay each color change until the beam gets there. It writes a stream with a fixed number of points in
+each frame, or a preview of what that would draw.
+
+It's proved that the simulated beam is dark in a forbidden area and whenever it has stopped, and that
+all of its light is near a stroke of the right color. Reading the files, the report and most of the
+previews are only tested. The full lists begin at [What's proved](#whats-proved). Real mirrors will
+differ from the simulated ones, so a real projector still needs its own safety equipment.
+
+## Packing a show
+
+Run these from the top of the project. They build the command, and pack a show of six frames into an
+ILDA file in format 5, which is what a projector plays.
 
     stet build -o tmp/mirror-bench
-    tmp/mirror-bench check examples/regatta.json
     tmp/mirror-bench pack examples/regatta.json -o tmp/regatta.ild
+
+It prints this report:
+
+    points are 280 units apart
+    frame 0: 18 of 18 strokes in 1902 of 1970 points; darkened 55 as forbidden, 2 as stopped
+    frame 1: 18 of 18 strokes in 1905 of 1970 points; darkened 40 as forbidden, 2 as stopped
+    frame 2: 18 of 18 strokes in 1945 of 1970 points; darkened 32 as forbidden, 2 as stopped
+    frame 3: 17 of 18 strokes in 1953 of 1970 points; darkened 42 as forbidden, 1 as stopped
+      dropped stroke 17 "spark" (importance 1)
+    frame 4: 16 of 18 strokes in 1931 of 1970 points; darkened 63 as forbidden, 1 as stopped
+      dropped stroke 17 "spark" (importance 1)
+      dropped stroke 16 "spark" (importance 1)
+    frame 5: 16 of 18 strokes in 1922 of 1970 points; darkened 69 as forbidden, 2 as stopped
+      dropped stroke 17 "spark" (importance 1)
+      dropped stroke 16 "spark" (importance 1)
+
+The first line gives the usual spacing of the points along a stroke, on a field that's 65,536 units
+across. Then each frame has a line, and frames and strokes are numbered from 0.
+
+- Frame 3 kept 17 of its 18 strokes. Those need 1953 of its 1970 points, counting the pauses and the
+  travel, and the spare points are dark.
+- 42 of its points would have been lit, but were darkened to keep the light out of a forbidden area.
+  One more was darkened because the beam had stopped. A few of those are usual.
+- It had no room for stroke 17, which is named "spark", so that was dropped whole. To keep it, raise
+  `points_per_frame` or the `tolerance`. See [Crowded frames](#crowded-frames).
+- A line that begins `gaps in stroke` would name a stroke that was kept, but couldn't be lit from end
+  to end. See [Flights and gaps](#flights-and-gaps).
+
+## Checking and previewing
+
+`check` prints the same report, and writes nothing. `preview` plays the same points on the simulated
+mirrors, and writes an animated PNG.
+
+    tmp/mirror-bench check examples/regatta.json
     tmp/mirror-bench preview examples/regatta.json -o tmp/regatta.png
     tmp/mirror-bench preview examples/regatta.json -o tmp/frame.png --frame 3 --size 900 --overlay
-    tmp/mirror-bench preview examples/hall.json examples/balloon.svg -o tmp/balloon.png
 
-- `check` reports how full each frame is, how many points were darkened, and which strokes were lost
-  or have gaps.
-- `pack` also writes the stream, as an ILDA file in format 5.
-- `preview` plays the same points on the mirrors, and writes an animated PNG, from 16 to 2048 pixels
-  wide. `--overlay` tints every pixel that holds any part of a forbidden area, and adds the dark beam's
-  path in gray. The beam, lit or dark, is drawn over the tint, so it can cover a small area wholly.
-  `preview` prints no report, so it doesn't say what was dropped. Run `check` to find that out.
+`--frame` draws just one frame, and `--size` sets the width and height, from 16 to 2048 pixels.
+`--overlay` tints every pixel that holds any part of a forbidden area, and adds the dark beam's path in
+gray. The beam, lit or dark, is drawn over the tint, so it can cover a small area wholly.
 
-It exits with 1 for a mistake in the show or the artwork, 2 for a wrong argument or an unreadable
-file, and 3 if it can't write.
+`preview` prints no report, so it doesn't say what was dropped. Run `check` to find that out.
+
+## Exit codes and outputs
+
+A command exits with 1 for a mistake in the show or the artwork, 2 for a wrong argument or an
+unreadable file, and 3 if it can't write. Dropped strokes and gaps aren't failures, so it exits with 0
+for those.
 
 An output whose name ends in `.svg`, in any letter case, is a wrong argument, so forgetting the name
 in `-o NAME frames/*.svg` doesn't cost you a drawing. Other names are protected only if they're being
 read, as the show or as artwork. Any other file is replaced. A link with another name is followed, even
 if it leads to a drawing that isn't being read.
 
-The guarantees are about the simulated beam. Real mirrors will differ, so a real projector still
-needs its own safety equipment.
-
 ## A show
+
+A show is a JSON file that describes the projector, the areas that must stay dark, and each frame's
+strokes. A stroke is a chain of straight *edges* through some points.
 
 ```json
 {
@@ -74,11 +120,12 @@ Each command takes SVG files after the show, and each file adds a frame after th
 show's `frames` may then be `[]`, as they are here:
 
     tmp/mirror-bench pack examples/hall.json examples/balloon.svg -o tmp/balloon.ild
+    tmp/mirror-bench preview examples/hall.json examples/balloon.svg -o tmp/balloon.png
 
 - **Shapes** are `path`, `line`, `polyline`, `polygon`, `rect`, `circle` and `ellipse`, in nested `g`,
   with any `transform`. Lengths are plain numbers or `px`. `transform-box` is ignored, and so are
-  `translate`, `rotate`, `scale` and sizes in `style`, so a shape that relies on them is misplaced or
-  has the wrong size, with no warning.
+  `translate`, `rotate`, `scale` and sizes in `style`, so a shape that relies on them is misplaced,
+  the wrong size or missing, with no warning.
 - **The `viewBox`** is centered on the field, upright, and its longer side runs from -32000 to 32000.
   What's outside it is cut off. Curves become edges, to within an eighth of the tolerance.
 - **An arc** in a path draws nothing if its two ends are the same. To allow for rounding, they count
@@ -94,8 +141,9 @@ show's `frames` may then be `[]`, as they are here:
   `display`, `visibility` or an `opacity` of 0. So are `defs`, `title`, `desc`, `metadata` and editors'
   own elements. An element whose prefix isn't declared, such as `svg:rect` with no `xmlns:svg`, is
   taken for an editor's and skipped.
-- **Every other shape is one stroke,** however many pieces it has. They're numbered from 0 in the
-  file's order, and named by their `id`. Set `data-importance` on a shape or a group to rank them.
+- **Every other shape is one stroke,** however many *pieces*, or unbroken parts, it has. The strokes are
+  numbered from 0 in the file's order, and named by their `id`. Set `data-importance` on a shape or a
+  group to rank them.
 - **A file is refused** for any other visible element, such as `text`, `image` or `use`, so convert those
   to paths. It's also refused for a `style` element, a `clip-path` or `mask` on what's drawn, a
   needed color that can't be read, such as a gradient, a missing or empty `viewBox`, or malformed XML,
@@ -178,10 +226,11 @@ Two more things are proved, apart from the frames:
 
 ## What's checked as it runs
 
-- That each frame leaves the mirrors at rest in the center, which playing in any order relies on, and
-  that an open piece is entered at an end. The program stops if either is false.
-- That each point keeps to its edge, and that each end of an edge gets its light. The proofs rest on
-  these checks: a point that strays is darkened, and a piece with an unlit end is flown or marked.
+- The program checks that each frame leaves the mirrors at rest in the center, which playing in any
+  order relies on, and that an open piece is entered at an end. It stops if either is false.
+- It checks that each point keeps to its edge, and that each end of an edge gets its light. The proofs
+  rest on these checks: a point that strays is darkened, and a piece with an unlit end is flown or
+  marked.
 
 ## What's only tested
 
@@ -190,22 +239,26 @@ Two more things are proved, apart from the frames:
 - The light covers the edges between their ends, and a fine pattern isn't drawn in just one color.
 - A polygon that isn't convex is refused. The proof that areas stay dark relies on that.
 - The program doesn't find an area in the way of a beam that's far from it.
-- A stroke isn't dropped when there's room for it, within the limits in NOTES.md.
+- A stroke isn't dropped when there's room for it, within the limits in "Crowded frames" and NOTES.md.
 - Beside an oversize stroke that outranks none of them, the same strokes are kept as without it, and
   they get the same points, but for the lucky orders in "Crowded frames".
 - Strokes that are crowded out take little more time than it takes to read, order and report them.
 - Artwork's edges and its true outlines inside the `viewBox` are within an eighth of the tolerance of
   each other. That's worked out in floating point. So of the nine eighths that a shape's light may
   stray, eight are proved and one is tested.
-- Reading an SVG file, including which pieces make up each stroke.
+- An SVG file is read as described above, and each stroke gets the right pieces.
 - The overlay tints no pixel that's more than a pixel away from every area.
-- The order of the strokes, reading a show, the stream's headers, the report and the previews.
+- The strokes' order keeps the travel short, a show is read as described above, and the stream's
+  headers, the report and the previews are right.
 
 ## The code
 
 Start at src/planner.stet. It orders strokes with tour.stet, turns them into points with tracer.stet,
 and passes those to interlock.stet, which has the last word on what's lit. fidelity.stet says what the
 planner's claims mean by drawing a stroke, and src/lemmas has the longer proofs. artwork.stet turns an
-SVG file into strokes, with the modules in src/svg. On four cores, packing 65,535 frames like the
-regatta's (129 million points) takes 15 to 20 seconds and 600 MB, or about 30 seconds if each has
-an oversize backdrop.
+SVG file into strokes, with the modules in src/svg.
+
+A module's tests are beside it. Those that run the whole command are in src/main.tests and src/scenes,
+and the scripts in test/ try the built program. `stet prove --thorough` checks the proofs, and
+`stet test --thorough --scripts` runs all of the tests. NOTES.md has the rules that must always hold,
+and the finer ones that this page leaves out.

@@ -21,6 +21,10 @@ expect_text() {
 expect_exit 0 "$PROGRAM" check "$(dirname "$0")/small.json"
 expect_text out 'dropped stroke 2 "rope"'
 
+# The README's example prints the report that's shown there.
+expect_exit 0 "$PROGRAM" pack "$(dirname "$0")/../examples/regatta.json" -o regatta.ild
+sed -n '/^    points are/,/^$/s/^    //p' "$(dirname "$0")/../README.md" | diff - out
+
 expect_exit 2 "$PROGRAM" check missing
 expect_text err 'no such file or folder'
 
