@@ -98,8 +98,6 @@ fn Tracer.run_out(edit self, last: Edge, edges: [Edge], edit pass: Pass) fails F
   claim @continues_pass(old self, edges, old pass.start, pass)
 
   loop {
-    invariant @continues_pass(old self, edges, old pass.start, pass)
-
     aim = last.point_at(last.length + pass.distance)
     is_moving = aim != @aim
     @move_in_light(aim, edges, edit pass)

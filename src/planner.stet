@@ -185,9 +185,7 @@ fn Planner.fit_without_oversize(
     @trace_most(drawing, sifted.candidates(ranking))
   }
 
-  spec unsifted = fit
   while sifted.others.size <= fit.kept.size and sifted.size() < ranking.size {
-    invariant if sifted.oversize.is_empty() { fit == unsifted }
     invariant fit.kept.is_prefix_of(sifted.candidates(ranking))
 
     found = sifted.oversize.size
@@ -215,7 +213,6 @@ fn Planner.drop_outranked(
 
   foremost = sifted.oversize.first() else return fit
   least = drawing[foremost].importance
-  proof prefix_leads(drawing, fit.kept, sifted.others)
   if fit.kept.any(index => drawing[index].importance < least) {
     peers = sifted.others.filter(index => drawing[index].importance >= least)
     fit = @trace_most(drawing, peers)

@@ -287,8 +287,6 @@ fn Tracer.turn_onto(edit self, edge: Edge, edges: [Edge], edit pass: Pass) fails
   claim @continues_pass(old self, edges, old pass.start, pass)
 
   while not @can_turn_onto(edge) {
-    invariant @continues_pass(old self, edges, old pass.start, pass)
-
     @move_in_light(edge.from, edges, edit pass)
     pass.distance = pass.spacing
   }

@@ -78,11 +78,6 @@ spec fn Planner.has_fitted_others(
     and (fit.kept.size > 0 or sifted.oversize.size == ranking.size)
 }
 
-proof fn prefix_leads(drawing: [Stroke], kept: [Int], ranking: [Int]) {
-  require is_ranked(drawing, ranking), kept.is_prefix_of(ranking)
-  claim leads(drawing, kept, ranking)
-}
-
 proof fn leads_the_oversize_too(
   bench: Planner,
   drawing: [Stroke],
