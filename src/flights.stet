@@ -32,7 +32,12 @@ fn Tracer.fly_some(edit self, edges: [Edge]) -> Flight? fails FrameFull {
   claim if succeeds and result is some(flight) {
     @adds_only(old self, edges)
       and @lights_ends(flight.start, edges, 2 * flight.edge_count)
-      and @has_traveled(old self, flight.start, edges[0].from, @run_up(:flying))
+      and @has_traveled(
+        old self,
+        flight.start,
+        edges[0].from,
+        run_up_length(@mirrors, @tuning.tolerance, @min_speed),
+      )
   }
 
   before = @mark()

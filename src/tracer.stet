@@ -83,7 +83,12 @@ pub spec fn Tracer.continues(self, before: Tracer) -> Bool {
 // Whether the added samples are dark travel to some edges, and then a leg that draws them.
 pub spec fn Tracer.has_traced(self, before: Tracer, edges: [Edge], leg: Leg) -> Bool {
   if edges.size == 0 { return self == before and leg == Leg {} }
-  run_up = @run_up(if leg.outcome is :flown { :flying } else { :pausing })
+  run_up = if leg.outcome is :flown {
+    run_up_length(@mirrors, @tuning.tolerance, @min_speed)
+  } else {
+    0
+  }
+
   @adds_only(before, edges)
     and leg.end == @samples.size
     and @has_traveled(before, leg.start, edges[0].from, run_up)
